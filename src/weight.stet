@@ -1,0 +1,78 @@
+// Where the bridge's joints are, and how a load is shared among the pontoons between them.
+//
+// Places along the route are in centimetres from the near end of the bridge.
+
+pub const metre = 100
+pub const pontoon_count = 12
+
+// Each pontoon carries one span of deck, from one joint to the next.
+pub const span_length = 5 * metre
+pub const bridge_length = pontoon_count * span_length
+
+pub type Kilograms = Int where 0 <= it <= 100_000
+pub type Length = Int where 0 < it <= bridge_length
+
+// A weight that's spread evenly from `rear` to `rear + length`.
+pub data Load { weight: Kilograms, rear: Int, length: Length }
+
+// The kilograms on each pontoon, starting from the near bank.
+pub type Shares = List<Int> where it.size == pontoon_count
+
+// Returns how much of the load's weight lies before this place.
+fn Load.weight_before(self, place: Int) -> Int {
+  if place <= @rear { return 0 }
+  if place >= @rear + @length { return @weight }
+  @weight * (place - @rear) / @length
+}
+
+// The centimetres of the load that lie between two places.
+spec fn overlap(load: Load, from: Int, to: Int) -> Int {
+  max(0, min(load.rear + load.length, to) - max(load.rear, from))
+}
+
+// Whether `share` is the weight of that stretch of the load, to within a kilogram.
+spec fn is_fair(share: Int, load: Load, from: Int, to: Int) -> Bool {
+  (share - 1) * load.length < load.weight * overlap(load, from, to) < (share + 1) * load.length
+}
+
+// Returns how much of the load's weight lies between two places. Rounding at the places, and not
+// within the stretch, gives what one stretch loses to the next.
+fn Load.weight_between(self, from: Int, to: Int) -> Int {
+  require from <= to
+  claim is_fair(result, self, from, to)
+
+  @weight_before(to) - @weight_before(from)
+}
+
+pub fn Load.shares(self) -> Shares {
+  // Nothing is lost at the joints.
+  claim if 0 <= @rear and @rear + @length <= bridge_length { result.sum() == @weight }
+
+  // A load that's partly on a bank leaves only that part there.
+  claim is_fair(result.sum(), self, 0, bridge_length)
+
+  // Each pontoon takes what's above it, so one with nothing above it takes nothing.
+  claim every pontoon, share in result {
+    is_fair(share, self, pontoon * span_length, (pontoon + 1) * span_length)
+  }
+
+  var shares = List<Int>()
+  for pontoon in 0..pontoon_count {
+    shares.push(@weight_between(pontoon * span_length, (pontoon + 1) * span_length))
+  }
+
+  prove shares.sum() == @weight_between(0, bridge_length)
+  shares
+}
+
+// Returns what each pontoon carries when all of these loads are on the route at once.
+pub fn combined(loads: [Load]) -> Shares {
+  claim every pontoon, total in result { total == loads.sum(load => load.shares()[pontoon]) }
+
+  var totals = List.filled(pontoon_count, 0)
+  for load in loads {
+    for pontoon, share in load.shares() { totals[pontoon] += share }
+  }
+
+  totals
+}
