@@ -1,0 +1,57 @@
+fn Procession.run(edit self, ticks: Int) {
+  for _ in 0..ticks { @advance() }
+}
+
+test "the units form up on the near bank, two metres apart" {
+  procession = Procession.new([:band, :float, :dancers])
+  expect procession.units.map(unit => unit.front) == [-600, -1700, -3100]
+  expect procession.gap_ahead(0) is none and procession.gap_ahead(2) == 200
+}
+
+test "each order has its own pace" {
+  distances = Order.all.map(order => {
+    var procession = Procession.new([:band])
+    procession.command(0, order)
+    procession.run(100)
+    procession.units[0].front - starting_line
+  })
+
+  expect distances == [1000, 1600, 800, 0, 0]
+}
+
+test "units that hurry queue up behind one that has stopped, and follow when it goes on" {
+  var procession = Procession.new([:float, :band, :dancers])
+  procession.command(0, each(Order.halt, Order.mark_time))
+  procession.command(1, :hurry)
+  procession.command(2, :hurry)
+  procession.run(200)
+  expect procession.units.map(unit => unit.front) == [-600, -1900, -2900]
+
+  procession.command(0, :march)
+  procession.run(10)
+  expect procession.units.map(unit => unit.front) == [-500, -1800, -2800]
+}
+
+test "a unit that has crossed marches on, whatever it's told" {
+  var procession = Procession.new([:band, :band])
+  procession.command(0, :hurry)
+  procession.run(469)
+  procession.command(0, :halt)
+  expect procession.units[0].has_crossed() and procession.units[0].order == :march
+  expect not procession.has_crossed()
+  procession.run(400)
+  expect procession.has_crossed()
+}
+
+test "no orders make units pass or touch" (orders: List<(u8, Order, u8)>) {
+  var procession = Procession.new([:band, :float, :dancers, :float])
+  for (choice, order, ticks) in orders {
+    procession.command(choice % 4, order)
+    for _ in 0..ticks {
+      procession.advance()
+      for at in 1..4 {
+        expect procession.units[at].front < procession.units[at - 1].rear()
+      }
+    }
+  }
+}
