@@ -4,10 +4,14 @@ import ./weight { Kilograms, Length, Load, bridge_length, metre }
 // `stamp` is the force of the unit's footfalls when it marches. Dancers are light but land hard,
 // and a float rolls on wheels, so only its crew tread the deck.
 pub table Kind | title: Str | weight: Kilograms | length: Length | stamp: Kilograms {
-  band         | "Band"     | 1500              | 9 * metre      | 300
-  float        | "Float"    | 5000              | 12 * metre     | 60
-  dancers      | "Dancers"  | 600               | 9 * metre      | 380
+  band         | "Band"     | 1200              | 9 * metre      | 550
+  float        | "Float"    | 6000              | 12 * metre     | 150
+  dancers      | "Dancers"  | 700               | 9 * metre      | 650
 }
+
+// Every unit has three ranks of people on foot.
+pub const rank_count = 3
+pub type Rank = Int where 0 <= it < rank_count
 
 // Centimetres in one tick.
 pub type Pace = Int where 0 <= it <= metre
