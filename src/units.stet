@@ -1,17 +1,19 @@
 // The kinds of unit in a parade, and the orders that they take.
 import ./weight { Kilograms, Length, Load, bridge_length, metre }
 
-// `stamp` is the force of the unit's footfalls when it marches. Dancers are light but land hard,
-// and a float rolls on wheels, so only its crew tread the deck.
-pub table Kind | title: Str | weight: Kilograms | length: Length | stamp: Kilograms {
-  band         | "Band"     | 1200              | 9 * metre      | 550
-  float        | "Float"    | 6000              | 12 * metre     | 150
-  dancers      | "Dancers"  | 700               | 9 * metre      | 650
-}
-
 // Every unit has three ranks of people on foot.
 pub const rank_count = 3
 pub type Rank = Int where 0 <= it < rank_count
+
+// `stamp` is the force of the unit's footfalls when it marches. Dancers are light but land hard,
+// and a float rolls on wheels, so only its crew tread the deck. `ranks` has the metres from the
+// unit's first column back to each rank.
+pub table Kind | title: Str | weight: Kilograms | length: Length | stamp: Kilograms | abreast: u8
+    | ranks: [u8; rank_count] {
+  band    | "Band"    | 1200 | 9 * metre  | 550 | 4 | [1, 4, 7]
+  float   | "Float"   | 6000 | 12 * metre | 150 | 3 | [0, 2, 11]
+  dancers | "Dancers" | 700  | 9 * metre  | 650 | 3 | [1, 4, 7]
+}
 
 // Centimetres in one tick.
 pub type Pace = Int where 0 <= it <= metre
@@ -33,3 +35,9 @@ pub fn Unit.has_crossed(self) -> Bool { @rear() >= bridge_length }
 pub fn Unit.load(self) -> Load {
   Load { weight: @kind.weight, rear: @rear(), length: @kind.length }
 }
+
+// Returns the foremost of the deck's columns that the unit fills.
+pub fn Unit.first_column(self) -> Int { @front.floor_div(metre) - 1 }
+
+// Returns the column in which this rank's boots are.
+pub fn Unit.rank_column(self, rank: Rank) -> Int { @first_column() - Int(@kind.ranks[rank]) }

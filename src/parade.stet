@@ -1,0 +1,67 @@
+// One crossing of the bridge: the units, the deck beneath them, and whose boots are wet.
+import ./deck { Deck }
+import ./footfalls
+import ./procession { Procession }
+import ./units { Kind, Order, Unit, rank_count }
+
+// Whether each of a unit's ranks has been in the water.
+pub type WetRanks = [Bool; rank_count]
+
+pub type Parade {
+  pub readonly procession: Procession,
+  pub readonly deck: Deck,
+  pub readonly wet_ranks: List<WetRanks>,
+  pub readonly clock: Size = 0,
+}
+  claim @wet_ranks.size == @procession.units.size
+
+pub fn Parade.new(kinds: [Kind]) -> Parade {
+  claim every ranks in result.wet_ranks { not ranks.has(true) }
+
+  procession = Procession.new(kinds)
+  wet_ranks = List.filled(procession.units.size, [false; rank_count])
+  Parade { procession, deck: Deck.new(), wet_ranks }
+}
+
+pub fn Parade.command(edit self, at: Size, order: Order) {
+  require at < @procession.units.size
+  claim @wet_ranks == old @wet_ranks
+
+  @procession.command(at, order)
+}
+
+// Plays one tick. The boots are judged last, so that they're judged on what's drawn next.
+pub fn Parade.advance(edit self) {
+  // A rank gets wet exactly when the deck in its column is below the waterline, and never dries.
+  claim every at, unit in @procession.units {
+    every rank in 0..rank_count {
+      @wet_ranks[at][rank]
+        == ((old @wet_ranks)[at][rank] or @deck.level(unit.rank_column(rank)) < 0)
+    }
+  }
+
+  @procession.advance()
+  @deck.advance(footfalls.forces(@procession.units, @clock))
+  for at, unit in @procession.units { @wet_ranks[at] = after_wading(@wet_ranks[at], unit, @deck) }
+  @clock += 1
+}
+
+fn after_wading(take ranks: WetRanks, unit: Unit, deck: Deck) -> WetRanks {
+  for rank in 0..rank_count {
+    if deck.is_awash(unit.rank_column(rank)) { ranks[rank] = true }
+  }
+
+  ranks
+}
+
+pub fn Parade.wet_boots_in(self, at: Size) -> Int {
+  require at < @procession.units.size
+
+  2 * Int(@procession.units[at].kind.abreast) * @wet_ranks[at].count(is_wet => is_wet)
+}
+
+pub fn Parade.wet_boots(self) -> Int {
+  var total = 0
+  for at in 0..@procession.units.size { total += @wet_boots_in(at) }
+  total
+}
