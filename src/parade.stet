@@ -1,6 +1,7 @@
-// One crossing of the bridge: the units, the deck beneath them, and whose boots are wet.
+// One crossing of the bridge: the units, the deck beneath them, their wet boots and their marks.
 import ./deck { Deck }
 import ./footfalls
+import ./judges { Card, Judges }
 import ./procession { Procession }
 import ./units { Kind, Order, Unit, rank_count }
 
@@ -12,6 +13,7 @@ pub type Parade {
   pub readonly deck: Deck,
   pub readonly wet_ranks: List<WetRanks>,
   pub readonly clock: Size = 0,
+  judges: Judges = Judges.new(),
 }
   claim @wet_ranks.size == @procession.units.size
 
@@ -40,7 +42,9 @@ pub fn Parade.advance(edit self) {
     }
   }
 
+  before = copy @procession
   @procession.advance()
+  @judges.watch(before, @procession)
   @deck.advance(footfalls.forces(@procession.units, @clock))
   for at, unit in @procession.units { @wet_ranks[at] = after_wading(@wet_ranks[at], unit, @deck) }
   @clock += 1
@@ -65,3 +69,6 @@ pub fn Parade.wet_boots(self) -> Int {
   for at in 0..@procession.units.size { total += @wet_boots_in(at) }
   total
 }
+
+// Returns the card as it stands, which is final once the procession has crossed.
+pub fn Parade.card(self) -> Card { @judges.card(@procession.units.size, @wet_boots()) }
