@@ -25,7 +25,7 @@ test "halted units press with their weight and no more" {
     Unit { kind: :float, front: 2700, order: :halt },
     Unit { kind: :band, front: 1400, order: :halt },
   ]
-  expect forces(units, each(0..20))[..6] == [0.0, 666.0, 534.0, 2500.0, 2500.0, 1000.0]
+  expect forces(units, each(0..20))[..6] == [0.0, 666.0, 534.0, 2250.0, 2250.0, 900.0]
 }
 
 test "footfalls neither add weight nor take it away" {

@@ -22,7 +22,7 @@ fn tightness(gap: Int) -> Percent {
 
 table steadiness(order: Order) -> Percent {
   :march              => 100
-  :hurry              => 60
+  :hurry              => 40
   :break_step         => 30
   :mark_time or :halt => 0
 }
@@ -68,9 +68,9 @@ fn marks(credit: Int, crossings: Int) -> Marks {
 }
 
 pub table Prize | title: Str       | lowest_score: Int {
-  gold          | "Gold rosette"   | 85
-  silver        | "Silver rosette" | 70
-  bronze        | "Bronze rosette" | 55
+  gold          | "Gold rosette"   | 75
+  silver        | "Silver rosette" | 60
+  bronze        | "Bronze rosette" | 40
 }
 
 pub data Card { tight_ranks: Marks, steady_marching: Marks, wet_boots: Size }

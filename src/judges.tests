@@ -28,7 +28,7 @@ test "a close, steady march earns every mark, and other gaits earn less" {
     crossing.finish(order)
   })
 
-  expect marks == [(50, 50), (50, 30), (50, 15)]
+  expect marks == [(50, 50), (50, 20), (50, 15)]
 }
 
 test "a wider gap earns less, and a wait on the bank isn't a fault" {
@@ -66,11 +66,11 @@ test "standing about never raises a mark, or takes one below 0" {
 }
 
 test "each wet boot takes one off the score, which decides the prize" {
-  cards = [0, 5, 6, 20, 21, 35, 36, 95].map(wet_boots => {
+  cards = [0, 15, 16, 30, 31, 50, 51, 95].map(wet_boots => {
     Card { tight_ranks: 48, steady_marching: 42, wet_boots }
   })
 
-  expect cards.map(card => card.score()) == [90, 85, 84, 70, 69, 55, 54, -5]
+  expect cards.map(card => card.score()) == [90, 75, 74, 60, 59, 40, 39, -5]
   expect cards.map(card => card.prize()?.name else "none")
     == ["gold", "gold", "silver", "silver", "bronze", "bronze", "none", "none"]
 }

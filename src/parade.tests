@@ -11,10 +11,10 @@ test "any unit can cross dry by itself, at any pace" {
     == 0
 }
 
-test "two floats nose to tail wet all but their outermost ranks, even out of step" {
+test "two floats nose to tail wet the crews between them, even out of step" {
   parade = crossed([:float, :float], :break_step)
-  expect parade.wet_ranks == [[false, true, true], [true, true, false]]
-  expect parade.wet_boots_in(0) == 12 and parade.wet_boots() == 24
+  expect parade.wet_ranks == [[false, false, true], [true, true, false]]
+  expect parade.wet_boots_in(0) == 10 and parade.wet_boots() == 30
 }
 
 test "two floats that are kept apart stay dry" {

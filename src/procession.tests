@@ -16,7 +16,7 @@ test "each order has its own pace" {
     procession.units[0].front - starting_line
   })
 
-  expect distances == [1000, 1600, 800, 0, 0]
+  expect distances == [1000, 1600, 900, 0, 0]
 }
 
 test "units that hurry queue up behind one that has stopped, and follow when it goes on" {

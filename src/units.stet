@@ -10,9 +10,9 @@ pub type Rank = Int where 0 <= it < rank_count
 // unit's first column back to each rank.
 pub table Kind | title: Str | weight: Kilograms | length: Length | stamp: Kilograms | abreast: u8
     | ranks: [u8; rank_count] {
-  band    | "Band"    | 1200 | 9 * metre  | 550 | 4 | [1, 4, 7]
-  float   | "Float"   | 6000 | 12 * metre | 150 | 3 | [0, 2, 11]
-  dancers | "Dancers" | 700  | 9 * metre  | 650 | 3 | [1, 4, 7]
+  band    | "Band"    | 1200 | 9 * metre  | 550 | 6 | [1, 4, 7]
+  float   | "Float"   | 5400 | 12 * metre | 150 | 5 | [0, 2, 11]
+  dancers | "Dancers" | 700  | 9 * metre  | 650 | 4 | [1, 4, 7]
 }
 
 // Centimetres in one tick.
@@ -21,7 +21,7 @@ pub type Pace = Int where 0 <= it <= metre
 pub table Order | title: Str   | pace: Pace {
   march         | "March"      | 10
   hurry         | "Hurry"      | 16
-  break_step    | "Break step" | 8
+  break_step    | "Break step" | 9
   mark_time     | "Mark time"  | 0
   halt          | "Halt"       | 0
 }
