@@ -18,11 +18,11 @@ const freeboard = 50.0
 // this tall. Level 0 is the first above the waterline.
 const level_height = 9.0
 pub const column_count = bridge_length / metre
-pub type Level = Int where -10 <= it <= 10
+pub type Level = Int where -8 <= it <= 10  // This is as far as the picture reaches.
 pub const bank_level = level_of(0.0)
 
 fn level_of(sink: F64) -> Level {
-  ((freeboard - sink) / level_height).floor().to_int_clamped(-10, 10)
+  ((freeboard - sink) / level_height).floor().to_int_clamped(-8, 10)
 }
 
 // Both are downward, from where the pontoon floats when it's empty.

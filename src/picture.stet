@@ -1,0 +1,88 @@
+// A picture made of square pixels, two to each of the terminal's cells.
+import extra/tui { Color, Frame, Style }
+
+// `code` is one of the terminal's 256 colours. A backdrop is drawn as a cell's background, so that
+// everything else still has a shape on a terminal with no colour.
+pub table Ink | code: u8 | is_backdrop: Bool {
+  sky         | 153      | true
+  cloud       | 195      | true
+  shallows    | 32       | true
+  water       | 25       | true
+  sunken      | 24       | true
+  foam        | 231      | false
+  grass       | 70       | false
+  earth       | 95       | false
+  planks      | 130      | false
+  wet_planks  | 203      | false
+  tank        | 243      | false
+  boot        | 16       | false
+  wet_boot    | 51       | false
+  black       | 235      | false
+  white       | 255      | false
+  skin        | 216      | false
+  brown       | 94       | false
+  gold        | 220      | false
+  red         | 160      | false
+  navy        | 19       | false
+  green       | 28       | false
+  pink        | 199      | false
+  purple      | 92       | false
+  stone       | 246      | false
+}
+
+pub fn Ink.color(self) -> Color { :numbered(@code) }
+
+pub type Picture { pub readonly width: Size, pixels: List<List<Ink>> }
+
+// `rows` counts cells, so the picture is twice as many pixels tall.
+pub fn Picture.new(width: Size, rows: Size, ink: Ink) -> Picture {
+  Picture { width, pixels: List.filled(2 * rows, List.filled(width, ink)) }
+}
+
+// Ignores a pixel that's outside the picture.
+pub fn Picture.paint(edit self, x: Int, y: Int, ink: Ink) {
+  if 0 <= y < @pixels.size and 0 <= x < @width { @pixels[y][x] = ink }
+}
+
+pub fn Picture.paint_down(edit self, x: Int, top: Int, end: Int, ink: Ink) {
+  for y in top..end { @paint(x, y, ink) }
+}
+
+fn cell(upper: Ink, lower: Ink) -> (Str, Style) {
+  if upper.is_backdrop and lower.is_backdrop {
+    return (if upper is :shallows { "~" } else { " " }, backdrop_style(upper))
+  }
+
+  if upper == lower {
+    return ("█", Style { color: upper.color(), background: upper.color() })
+  }
+
+  if upper.is_backdrop {
+    return ("▄", Style { color: lower.color(), background: upper.color() })
+  }
+
+  ("▀", Style { color: upper.color(), background: lower.color() })
+}
+
+fn backdrop_style(ink: Ink) -> Style { Style { color: Ink.sky.color(), background: ink.color() } }
+
+// Draws the picture from this row of the frame down.
+pub fn Picture.put(self, edit frame: Frame, top: Int) {
+  for row in 0..@pixels.size / 2 {
+    for x in 0..@width {
+      (glyph, style) = cell(@pixels[2 * row][x], @pixels[2 * row + 1][x])
+      frame.put(x, top + row, glyph, style)
+    }
+  }
+}
+
+test "without colour, shapes stand out from the sky and the waterline is marked" {
+  var picture = Picture.new(4, 2, :sky), frame = Frame.new((4, 2))
+  picture.paint(0, 0, :red)
+  picture.paint(1, 1, :red)
+  picture.paint_down(2, -5, 9, :tank)
+  picture.paint(3, 2, :shallows)
+  picture.paint(4, 0, :red)
+  picture.put(edit frame, 0)
+  expect frame.text().lines() == ["▀▄█", "  █~"]
+}

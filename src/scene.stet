@@ -1,0 +1,112 @@
+// The side view of the river, the bridge and the parade.
+import ./deck { Deck, Level, column_count }
+import ./footfalls
+import ./parade { Parade }
+import ./picture { Ink, Picture }
+import ./sprites { Outfit }
+import ./units { rank_count }
+import ./weight { metre, pontoon_count, span_length }
+
+pub const rows = 14
+const height = 2 * rows
+
+// The first row of pixels that's under water. It's even, so the waterline runs between two cells.
+const waterline = 20
+
+pub const span_columns = span_length / metre
+const tank_height = 7
+
+fn y_of(level: Level) -> Int {
+  // The levels that wet a boot are the ones that are drawn under water, and all are in the picture.
+  claim (result >= waterline) == (level < 0)
+  claim 0 <= result < height
+
+  waterline - 1 - level
+}
+
+// Returns where the bridge starts on a screen of this width. The near bank gets most of the spare
+// room, since that's where the units are spaced out.
+pub fn bridge_x(width: Size) -> Int { (width - column_count) * 3 / 4 }
+
+pub fn draw(parade: Parade, width: Size) -> Picture {
+  var picture = Picture.new(width, rows, :sky)
+  draw_landscape(edit picture, parade.clock)
+  draw_tanks(edit picture, parade.deck)
+  for at in 0..parade.procession.units.size { draw_unit(edit picture, parade, at) }
+
+  // The deck comes last, so that nothing can hide where it is.
+  draw_deck(edit picture, parade.deck)
+  picture
+}
+
+fn draw_landscape(edit picture: Picture, clock: Size) {
+  road = y_of(deck.bank_level)
+  for x in 0..picture.width {
+    column = x - bridge_x(picture.width)
+    if (x + clock / 40) % 37 < 9 { picture.paint_down(x, 4, 6, :cloud) }
+    if 2 < (x + clock / 40) % 37 < 7 { picture.paint_down(x, 2, 4, :cloud) }
+    picture.paint_down(x, waterline, waterline + 2, :shallows)
+    picture.paint_down(x, waterline + 2, height, :water)
+    if not 0 <= column < column_count {
+      picture.paint(x, road, :grass)
+      picture.paint_down(x, road + 1, height, :earth)
+    }
+  }
+}
+
+fn draw_tanks(edit picture: Picture, deck: Deck) {
+  for pontoon in 0..pontoon_count {
+    middle = pontoon * span_columns + span_columns / 2
+    bottom = y_of(deck.level(middle)) + tank_height
+    for column in middle - 1..=middle + 1 {
+      x = bridge_x(picture.width) + column
+      for y in y_of(deck.level(column)) + 1..=bottom {
+        picture.paint(x, y, if y < waterline { :tank } else { :sunken })
+      }
+    }
+  }
+}
+
+fn draw_deck(edit picture: Picture, deck: Deck) {
+  for column in 0..column_count {
+    ink = if deck.is_awash(column) { Ink.wet_planks } else { Ink.planks }
+    picture.paint(bridge_x(picture.width) + column, y_of(deck.level(column)), ink)
+  }
+}
+
+fn draw_unit(edit picture: Picture, parade: Parade, at: Size) {
+  unit = parade.procession.units[at]
+  costume = sprites.costume(unit.kind, at)
+  if unit.kind is :float {
+    cart = sprites.cart(parade.procession.units[..at].count(ahead => ahead.kind is :float))
+    stand(edit picture, parade.deck, unit.first_column() - sprites.cart_offset, cart, Outfit {
+      costume,
+    })
+  }
+
+  for rank in 0..rank_count {
+    is_knee_up = footfalls.tread(unit.order, rank, parade.clock) < 0.0
+    outfit = Outfit { costume, boots: if parade.wet_ranks[at][rank] { :wet_boot } else { :boot } }
+    column = unit.rank_column(rank)
+    if parade.deck.is_awash(column) { splash(edit picture, column, parade.clock) }
+    stand(edit picture, parade.deck, column, sprites.person(unit.kind, is_knee_up), outfit)
+  }
+}
+
+fn splash(edit picture: Picture, column: Int, clock: Size) {
+  x = bridge_x(picture.width) + column
+  for side in [-1, 1] {
+    picture.paint(x + side, waterline - 1 - clock / 3 % 2, :foam)
+  }
+}
+
+// Draws a sprite with the middle of its bottom row resting on the roadway in this column.
+fn stand(edit picture: Picture, deck: Deck, column: Int, sprite: [Str], outfit: Outfit) {
+  top = y_of(deck.level(column)) - sprite.size
+  for down, line in sprite {
+    left = bridge_x(picture.width) + column - line.size / 2
+    for across, letter in line.bytes {
+      if outfit.ink(letter) is some(ink) { picture.paint(left + across, top + down, ink) }
+    }
+  }
+}

@@ -1,0 +1,70 @@
+import extra/tui { Color, Frame }
+import ./programme { Event }
+import ./units { Order }
+
+// Reads the colour of each pixel back from the cells that a terminal would be sent.
+fn colors_on_screen(parade: Parade, width: Size) -> List<List<Color>> {
+  var frame = Frame.new((width, rows)), columns = List.filled(width, List<Color>())
+  draw(parade, width).put(edit frame, 0)
+  for runs in frame.runs() {
+    var x = 0
+    for run in runs {
+      (ink, paper) = (run.style.color, run.style.background)
+      for glyph in run.text.chars {
+        columns[x].push(if glyph is '▀' | '█' { ink } else { paper })
+        columns[x].push(if glyph is '▄' | '█' { ink } else { paper })
+        x += 1
+      }
+    }
+  }
+
+  columns
+}
+
+// Finds the water and the deck by their colours alone, as a player does.
+fn check_boots(parade: Parade, was_wet: [parade.WetRanks], width: Size) {
+  screen = colors_on_screen(parade, width)
+  surface = screen[bridge_x(width)].find(Ink.shallows.color()) else panic("there's no river")
+  for at, unit in parade.procession.units {
+    for rank in 0..rank_count {
+      is_wet = parade.wet_ranks[at][rank]
+      column = unit.rank_column(rank)
+      if not 0 <= column < 60 {
+        expect is_wet == was_wet[at][rank]
+        continue
+      }
+
+      pixels = screen[bridge_x(width) + column]
+      road = pixels.find_where(
+        color => color == Ink.planks.color() or color == Ink.wet_planks.color()
+      ) else panic("the deck is hidden")
+      expect is_wet == (was_wet[at][rank] or road >= surface)
+      expect pixels[road - 1] == (if is_wet { Ink.wet_boot } else { Ink.boot }).color()
+    }
+  }
+}
+
+fn advance_and_check(edit parade: Parade, width: Size) {
+  was_wet = copy parade.wet_ranks
+  parade.advance()
+  check_boots(parade, was_wet, width)
+}
+
+test "boots get wet exactly where the deck is drawn below the waterline" {
+  set_time_limit(120s)
+  var parade = Parade.new(each(Event.all).lineup())
+  order = each(Order.march, Order.hurry, Order.break_step)
+  for at in 0..parade.procession.units.size { parade.command(at, order) }
+  while not parade.procession.has_crossed() { advance_and_check(edit parade, 80) }
+  if order is :march { expect parade.wet_boots() > 0 }
+}
+
+test "the same holds on a wide screen, for floats that jam the bridge" {
+  var parade = Parade.new(List.filled(4, :float))
+  while parade.clock < 800 {
+    if parade.clock == 600 { parade.command(0, :mark_time) }
+    advance_and_check(edit parade, 133)
+  }
+
+  expect parade.wet_boots() > 0
+}
