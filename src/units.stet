@@ -18,12 +18,12 @@ pub table Kind | title: Str | weight: Kilograms | length: Length | stamp: Kilogr
 // Centimetres in one tick.
 pub type Pace = Int where 0 <= it <= metre
 
-pub table Order | title: Str   | pace: Pace {
-  march         | "March"      | 10
-  hurry         | "Hurry"      | 16
-  break_step    | "Break step" | 9
-  mark_time     | "Mark time"  | 0
-  halt          | "Halt"       | 0
+pub table Order | title: Str   | tag: Str | pace: Pace {
+  march         | "march"      | "march"  | 10
+  hurry         | "hurry"      | "hurry"  | 16
+  break_step    | "break step" | "break"  | 9
+  mark_time     | "mark time"  | "mark"   | 0
+  halt          | "halt"       | "halt"   | 0
 }
 
 pub data Unit { kind: Kind, front: Int, order: Order = :march }

@@ -1,0 +1,113 @@
+// What the player sees during a crossing: the marks so far, the scene, and a panel for each unit.
+import extra/tui { Frame, Style }
+import ./footfalls
+import ./game { Game }
+import ./judges
+import ./parade { Parade }
+import ./picture { Ink }
+import ./procession
+import ./scene
+import ./weight
+
+const scene_row = 1
+const loads_row = scene_row + scene.rows
+const panels_row = loads_row + 3
+const panel_width = 10
+
+const plain = Style {}
+const faint = Style { dim: true }
+const wet = Style { color: :cyan, bold: true }
+
+const highlight = Style {
+  color: Ink.gold.color(),
+  background: Ink.boot.color(),
+  reverse: true,
+  bold: true,
+}
+
+pub fn draw(edit frame: Frame, game: Game) {
+  draw_heading(edit frame, game)
+  scene.draw(game.parade, frame.columns).put(edit frame, scene_row)
+  draw_loads(edit frame, game.parade)
+  for at in 0..game.parade.procession.units.size {
+    draw_tag(edit frame, game, at)
+    draw_panel(edit frame, game, at)
+  }
+}
+
+fn tonnes(kilograms: Int) -> Text { (F64(kilograms) / 1000.0).to_fixed(1) }
+
+fn draw_heading(edit frame: Frame, game: Game) {
+  card = game.parade.card()
+  frame.put(1, 0, game.event.title, Style { bold: true })
+  marks = "Tight ranks {card.tight_ranks}   Steady marching {card.steady_marching}   "
+  boots = "Wet boots {card.wet_boots}"
+  frame.put(frame.columns - 1 - boots.size - marks.size, 0, marks, plain)
+  frame.append(boots, if card.wet_boots > 0 { wet } else { plain })
+}
+
+fn draw_loads(edit frame: Frame, parade: Parade) {
+  left = scene.bridge_x(frame.columns)
+  frame.put(left - 14, loads_row, "Load, tonnes", faint)
+  for pontoon, kilograms in footfalls.weights(parade.procession.units) {
+    style = if kilograms == 0 { faint } else { Style { bold: kilograms >= 1500 } }
+    frame.put(left + pontoon * scene.span_columns + 1, loads_row, tonnes(kilograms), style)
+  }
+}
+
+// The unit's number and its order float in the sky above it.
+fn draw_tag(edit frame: Frame, game: Game, at: Size) {
+  unit = game.parade.procession.units[at]
+  if unit.has_crossed() { return }
+  tag = " {at + 1} {unit.order.tag} "
+  middle = scene.bridge_x(frame.columns) + unit.first_column() - unit.kind.length / weight.metre / 2
+  in_sky = Style { color: Ink.navy.color(), background: Ink.sky.color() }
+  frame.put(
+    middle - tag.size / 2,
+    scene_row,
+    tag,
+    if at == game.picked { highlight } else { in_sky },
+  )
+}
+
+// The panels are in the same order as the units, with the leader's on the right.
+fn draw_panel(edit frame: Frame, game: Game, at: Size) {
+  units = game.parade.procession.units
+  unit = units[at]
+  x = (frame.columns + units.size * panel_width) / 2 - (at + 1) * panel_width
+  name = "{at + 1} {unit.kind.title}".pad_end(panel_width - 1)
+  if unit.has_crossed() {
+    frame.put(x, panels_row, name, faint)
+    frame.put(x, panels_row + 1, "across", faint)
+  } else {
+    frame.put(x, panels_row, name, if at == game.picked { highlight } else { Style { bold: true } })
+    frame.put(x, panels_row + 1, unit.order.tag, plain)
+    (gap, style) = describe_gap(game.parade.procession.gap_ahead(at))
+    frame.put(x, panels_row + 2, gap, style)
+  }
+
+  wet_boots = game.parade.wet_boots_in(at)
+  if wet_boots > 0 {
+    frame.put(x, panels_row + 3, "{wet_boots} wet", wet)
+  } else {
+    frame.put(x, panels_row + 3, "{tonnes(unit.kind.weight)} t", faint)
+  }
+}
+
+// The colour says what the judges think of the gap.
+fn describe_gap(gap_ahead: Int?) -> (Text, Style) {
+  gap = gap_ahead else return ("leading", faint)
+  if gap == procession.closest_gap { return ("held up", Style { color: :yellow }) }
+  metres = gap.ceil_div(weight.metre)
+  style = Style {
+    color: if gap <= judges.tight_gap {
+      :green
+    } else if gap < judges.lost_gap {
+      :yellow
+    } else {
+      :red
+    },
+  }
+
+  (if metres < 100 { "gap {metres} m" } else { "far back" }, style)
+}
