@@ -1,5 +1,6 @@
 // What the player sees during a crossing: the marks so far, the scene, and a panel for each unit.
-import extra/tui { Frame, Style }
+import extra/tui { Color, Frame, Style }
+import ./advice
 import ./footfalls
 import ./game { Game }
 import ./judges
@@ -11,8 +12,10 @@ import ./weight
 
 const scene_row = 1
 const loads_row = scene_row + scene.rows
-const panels_row = loads_row + 3
+const ripple_row = loads_row + 1
+const panels_row = ripple_row + 1
 const panel_width = 10
+const gauge_width = 12
 
 const plain = Style {}
 const faint = Style { dim: true }
@@ -29,6 +32,7 @@ pub fn draw(edit frame: Frame, game: Game) {
   draw_heading(edit frame, game)
   scene.draw(game.parade, frame.columns).put(edit frame, scene_row)
   draw_loads(edit frame, game.parade)
+  draw_ripple(edit frame, game)
   for at in 0..game.parade.procession.units.size {
     draw_tag(edit frame, game, at)
     draw_panel(edit frame, game, at)
@@ -52,6 +56,21 @@ fn draw_loads(edit frame: Frame, parade: Parade) {
   for pontoon, kilograms in footfalls.weights(parade.procession.units) {
     style = if kilograms == 0 { faint } else { Style { bold: kilograms >= 1500 } }
     frame.put(left + pontoon * scene.span_columns + 1, loads_row, tonnes(kilograms), style)
+  }
+}
+
+fn draw_ripple(edit frame: Frame, game: Game) {
+  // The gauge is half full when the ripple is worth a warning.
+  part = game.parade.deck.ripple / (2.0 * advice.strong_ripple)
+  filled = (part * F64(gauge_width)).to_int_clamped(0, gauge_width)
+  color: Color = if part < 0.5 { :green } else if part < 0.75 { :yellow } else { :red }
+  frame.put(scene.bridge_x(frame.columns) - 14, ripple_row, "Ripple ", faint)
+  frame.append("■".repeat(filled), Style { color })
+  frame.append("·".repeat(gauge_width - filled) + "  ", faint)
+  if game.is_paused {
+    frame.append("Paused. You can still give orders.", Style { bold: true })
+  } else if advice.for_parade(game.parade) is some(warning) {
+    frame.append("{warning}", Style { color: :yellow })
   }
 }
 

@@ -30,7 +30,12 @@ data Pontoon { sink: F64 = 0.0, speed: F64 = 0.0 }
 
 pub type Forces = [F64; pontoon_count]
 
-pub type Deck { pontoons: [Pontoon; pontoon_count] }
+pub type Deck {
+  pontoons: [Pontoon; pontoon_count],
+  // The top speed that a pontoon has had lately. It fades slowly, since the pontoons of a ripple
+  // are all nearly still twice in each swing.
+  pub readonly ripple: F64 = 0.0,
+}
 
 pub fn Deck.new() -> Deck { Deck { pontoons: [Pontoon {}; pontoon_count] } }
 
@@ -57,6 +62,8 @@ pub fn Deck.advance(edit self, take forces: Forces) {
     pontoon.speed += force / inertia * seconds
     pontoon.sink += pontoon.speed * seconds
   }
+
+  @ripple = max(@top_speed(), 0.985 * @ripple)
 }
 
 // The deck runs straight from the middle of one pontoon to the next, and on up to each bank.

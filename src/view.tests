@@ -49,6 +49,7 @@ test "a pause stops the parade, but orders can still be given" {
   player.wait(3)
   player.press(" h")
   player.wait(10)
+  expect player.screen().contains("Paused")
   expect player.game().parade.clock == 3 and player.orders()[0] == :hurry
   player.press(" ")
   player.wait(2)
@@ -62,6 +63,13 @@ test "the board shows each pontoon's load, and who is held up" {
   player.wait(20)
   screen = player.screen()
   expect screen.contains("Load, tonnes   0.5  0.7  0.0") and screen.contains("held up   leading")
+}
+
+test "the gauge fills as the ripple builds, with a warning" {
+  var player = Player.new()
+  expect player.screen().contains("Ripple ············")
+  player.wait(300)
+  expect player.screen().contains("Ripple ■■■■■■") and player.screen().contains("Break step")
 }
 
 test "when the picked unit has crossed, the next is picked" {
