@@ -4,11 +4,11 @@ import extra/tui { Color, Frame, Style }
 // `code` is one of the terminal's 256 colours. A backdrop is drawn as a cell's background, so that
 // everything else still has a shape on a terminal with no colour.
 pub table Ink | code: u8 | is_backdrop: Bool {
-  sky         | 153      | true
-  cloud       | 195      | true
+  sky         | 117      | true
+  cloud       | 153      | true
   shallows    | 32       | true
   water       | 25       | true
-  sunken      | 24       | true
+  sunken      | 18       | true
   foam        | 231      | false
   grass       | 70       | false
   earth       | 95       | false

@@ -14,7 +14,7 @@ const height = 2 * rows
 const waterline = 20
 
 pub const span_columns = span_length / metre
-const tank_height = 7
+const tank_height = 8
 
 fn y_of(level: Level) -> Int {
   // The levels that wet a boot are the ones that are drawn under water, and all are in the picture.

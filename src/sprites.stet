@@ -40,8 +40,8 @@ pub fn costume(kind: Kind, place: Size) -> Ink {
 pub table person(kind: Kind, is_knee_up: Bool) -> [Str; 7] {
   :band    | false => [".k.", ".k.", ".fy", "CC.", "CC.", ".n.", ".B."]
   :band    | true  => [".k.", ".ky", ".f.", "CC.", "CC.", ".nn", ".B."]
-  :dancers | false => ["...", ".h.", ".f.", "yCy", ".C.", "CCC", ".B."]
-  :dancers | true  => ["y.y", ".h.", ".f.", ".C.", "CCC", ".f.", ".B."]
+  :dancers | false => ["...", ".h.", ".f.", ".Cy", ".C.", "CC.", ".B."]
+  :dancers | true  => ["y..", "fh.", ".f.", ".C.", ".CC", ".f.", ".B."]
   :float   | false => ["...", ".h.", ".f.", ".C.", ".C.", ".k.", ".B."]
   :float   | true  => ["...", ".h.", ".f.", ".C.", ".C.", ".kk", ".B."]
 }
