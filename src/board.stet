@@ -69,7 +69,7 @@ fn draw_ripple(edit frame: Frame, game: Game) {
   frame.append("·".repeat(gauge_width - filled) + "  ", faint)
   if game.is_paused {
     frame.append("Paused. You can still give orders.", Style { bold: true })
-  } else if advice.for_parade(game.parade) is some(warning) {
+  } else if not game.is_over() and advice.for_parade(game.parade) is some(warning) {
     frame.append("{warning}", Style { color: :yellow })
   }
 }

@@ -3,6 +3,7 @@ import extra/term_ui as ui
 import extra/tui { Frame, Style }
 import ./app { App }
 import ./board
+import ./card
 import ./deck
 import ./game { Game }
 import ./units { Order }
@@ -25,7 +26,7 @@ pub fn show(edit app: App) {
       ui.text("The parade is waiting for a window of {min_columns} by {min_rows}. Press q to quit.")
     } else {
       ui.spacer()
-      play(edit app.game)
+      if app.game.is_over() { show_card(edit app.game) } else { play(edit app.game) }
       ui.spacer()
     }
   })
@@ -64,6 +65,15 @@ fn play(edit game: Game) {
       ("Space", pause),
       ("q", "quit"),
     ])
+  })
+}
+
+fn show_card(edit game: Game) {
+  if is_typed('r') { game = Game.new(game.event) }
+  ui.canvas(height: :fixed(min_rows), (edit frame) => {
+    board.draw(edit frame, game)
+    card.draw(edit frame, game)
+    put_keys(edit frame, min_rows - 1, [("r", "try again"), ("q", "quit")])
   })
 }
 

@@ -79,6 +79,25 @@ test "when the picked unit has crossed, the next is picked" {
   expect player.game().picked == 1 and player.screen().contains("across")
 }
 
+test "the card sets the marks against the wet boots, and stays until r starts again" {
+  var player = Player.new()
+  player.wait(1300)
+  player.press("mhbts 1")
+  screen = player.screen()
+  for line in [
+    "Tight ranks, of 50 ............   50",
+    "Steady marching, of 50 ........   50",
+    "Less wet boots ................   62",
+    "Score .........................   38",
+    "No rosette",
+  ] {
+    expect screen.contains(line)
+  }
+
+  player.press("r")
+  expect player.game().parade.clock == 0 and not player.screen().contains("CARD")
+}
+
 test "the parade waits while the window is too small" {
   var player = Player.new()
   player.session.resize(each((79, 24), (80, 23)))
