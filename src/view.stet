@@ -6,6 +6,7 @@ import ./board
 import ./card
 import ./deck
 import ./game { Game }
+import ./title
 import ./units { Order }
 
 const min_columns = 80
@@ -25,8 +26,10 @@ pub fn show(edit app: App) {
     if columns < min_columns or rows < min_rows {
       ui.text("The parade is waiting for a window of {min_columns} by {min_rows}. Press q to quit.")
     } else {
+      if ui.every("tick", deck.tick) { app.advance() }
+      handle_keys(edit app)
       ui.spacer()
-      if app.game.is_over() { show_card(edit app.game) } else { play(edit app.game) }
+      ui.canvas(height: :fixed(min_rows), (edit frame) => draw(edit frame, app))
       ui.spacer()
     }
   })
@@ -39,8 +42,26 @@ fn is_typed(key: Char) -> Bool {
   ui.is_pressed(:char(key)) or ui.is_pressed(:char(key.upper_ascii()))
 }
 
-fn play(edit game: Game) {
-  if ui.every("tick", deck.tick) { game.advance() }
+fn handle_keys(edit app: App) {
+  edit game = app.game else {
+    if ui.is_pressed(:up) { app.choose_by(-1) }
+    if ui.is_pressed(:down) { app.choose_by(1) }
+    if ui.is_pressed(:enter) { app.start() }
+    return
+  }
+
+  if not game.is_over() {
+    handle_orders(edit game)
+  } else if is_typed('r') {
+    app.start()
+  } else if ui.is_pressed(:enter) {
+    app.game = none
+  }
+
+  if ui.is_pressed(:escape) { app.game = none }
+}
+
+fn handle_orders(edit game: Game) {
   if ui.is_pressed(:char(' ')) { game.toggle_pause() }
   if ui.is_pressed(:left) { game.pick(game.picked + 1) }
   if ui.is_pressed(:right) { game.pick(game.picked - 1) }
@@ -51,30 +72,29 @@ fn play(edit game: Game) {
   for order in Order.all {
     if is_typed(key_for(order)) { game.command(order) }
   }
-
-  ui.canvas(height: :fixed(min_rows), (edit frame) => {
-    board.draw(edit frame, game)
-    put_keys(
-      edit frame,
-      min_rows - 2,
-      Order.all.map(order => ("{key_for(order)}", "{order.title}")),
-    )
-    pause = if game.is_paused { "go on" } else { "pause" }
-    put_keys(edit frame, min_rows - 1, [
-      ("← → 1-8", "pick a unit"),
-      ("Space", pause),
-      ("q", "quit"),
-    ])
-  })
 }
 
-fn show_card(edit game: Game) {
-  if is_typed('r') { game = Game.new(game.event) }
-  ui.canvas(height: :fixed(min_rows), (edit frame) => {
-    board.draw(edit frame, game)
+fn draw(edit frame: Frame, app: App) {
+  last_row = min_rows - 1
+  game = app.game else {
+    title.draw(edit frame, app)
+    return put_keys(edit frame, last_row, [("↑ ↓", "choose"), ("Enter", "start"), ("q", "quit")])
+  }
+
+  board.draw(edit frame, game)
+  if game.is_over() {
     card.draw(edit frame, game)
-    put_keys(edit frame, min_rows - 1, [("r", "try again"), ("q", "quit")])
-  })
+    put_keys(edit frame, last_row, [("r", "try again"), ("Enter", "menu"), ("q", "quit")])
+  } else {
+    orders = Order.all.map(order => ("{key_for(order)}", "{order.title}"))
+    put_keys(edit frame, last_row - 1, orders)
+    put_keys(edit frame, last_row, [
+      ("← → 1-{game.parade.procession.units.size}", "pick a unit"),
+      ("Space", if game.is_paused { "go on" } else { "pause" }),
+      ("Esc", "menu"),
+      ("q", "quit"),
+    ])
+  }
 }
 
 // Centres a row of keys, each with what it does.

@@ -1,3 +1,6 @@
+const up = "\x1b[A"
+const down = "\x1b[B"
+const escape = "\x1b"
 const left = "\x1b[D"
 const right = "\x1b[C"
 
@@ -7,6 +10,12 @@ type Player { app: App, session: ui.Session }
 fn Player.new(size: (Int, Int) = (80, 24)) -> Player {
   var player = Player { app: App.new(), session: ui.Session.new(size) }
   _ = player.screen()
+  player
+}
+
+fn Player.at_the_fete() -> Player {
+  var player = Player.new()
+  player.press("\r")
   player
 }
 
@@ -27,25 +36,25 @@ fn Player.wait(edit self, ticks: Int) {
   }
 }
 
-fn Player.game(self) -> Game { @app.game }
+fn Player.game(self) -> Game { @app.game else panic("the title is showing") }
 
 fn Player.orders(self) -> List<Order> { @game().parade.procession.units.map(unit => unit.order) }
 
 test "each key gives its order to the unit that's picked" {
-  var player = Player.new()
+  var player = Player.at_the_fete()
   player.press("h2B3t4s5hm")
   expect player.orders() == [:hurry, :break_step, :mark_time, :halt, :march]
   expect player.screen().contains("1 hurry")
 }
 
 test "the arrows pick units as they stand on the screen, and stop at each end" {
-  var player = Player.new()
+  var player = Player.at_the_fete()
   player.press("{right}h{left}{left}b8t{left.repeat(9)}s")
   expect player.orders() == [:hurry, :march, :mark_time, :march, :halt]
 }
 
 test "a pause stops the parade, but orders can still be given" {
-  var player = Player.new()
+  var player = Player.at_the_fete()
   player.wait(3)
   player.press(" h")
   player.wait(10)
@@ -57,7 +66,7 @@ test "a pause stops the parade, but orders can still be given" {
 }
 
 test "the board shows each pontoon's load, and who is held up" {
-  var player = Player.new()
+  var player = Player.at_the_fete()
   player.wait(160)
   player.press("t")
   player.wait(20)
@@ -66,21 +75,21 @@ test "the board shows each pontoon's load, and who is held up" {
 }
 
 test "the gauge fills as the ripple builds, with a warning" {
-  var player = Player.new()
+  var player = Player.at_the_fete()
   expect player.screen().contains("Ripple ············")
   player.wait(300)
   expect player.screen().contains("Ripple ■■■■■■") and player.screen().contains("Break step")
 }
 
 test "when the picked unit has crossed, the next is picked" {
-  var player = Player.new()
+  var player = Player.at_the_fete()
   player.wait(750)
   player.press("1{right}")
   expect player.game().picked == 1 and player.screen().contains("across")
 }
 
 test "the card sets the marks against the wet boots, and stays until r starts again" {
-  var player = Player.new()
+  var player = Player.at_the_fete()
   player.wait(1300)
   player.press("mhbts 1")
   screen = player.screen()
@@ -99,11 +108,55 @@ test "the card sets the marks against the wet boots, and stays until r starts ag
 }
 
 test "the parade waits while the window is too small" {
-  var player = Player.new()
+  var player = Player.at_the_fete()
   player.session.resize(each((79, 24), (80, 23)))
   expect player.screen().contains("80 by 24")
   player.wait(10)
   expect player.game().parade.clock == 0
   player.press("q")
   expect player.session.has_quit()
+}
+
+test "the title screen starts any parade, and Esc goes back to it" {
+  (keys, name) = each(("", "Village Fête"), (down, "Market Day"), (up, "Grand Carnival"))
+  var player = Player.new()
+  player.press("{keys}\r")
+  expect player.game().event.title == name and player.screen().contains("Wet boots 0")
+  player.press(escape)
+  expect player.screen().contains("P A R A D E") and not player.screen().contains("Best")
+}
+
+test "the title screen keeps the best score, and not the latest" {
+  var player = Player.at_the_fete()
+  player.press("1h2h3h4h5h")
+  while not player.game().is_over() { player.wait(1) }
+  player.press("r")
+  player.wait(1300)
+  expect player.game().parade.card().score() == 38
+  player.press("\r")
+  expect player.screen().contains("Best: 70")
+}
+
+test "the title screen's parade comes round again" {
+  var app = App.new()
+  for _ in 0..2000 { app.advance() }
+  expect app.demo.clock < 1000
+}
+
+test "any keys can be played on a screen of any size" (
+  columns: u8,
+  rows: u8,
+  steps: List<(u8, u8)>,
+) {
+  var player = Player.new()
+  player.press("\r")
+  for (choice, ticks) in steps.first_items(30) {
+    events = player.session.active_events()
+    player.session.send_event(events[choice % events.size])
+    _ = player.screen()
+    for _ in 0..ticks { player.app.advance() }
+  }
+
+  player.session.resize((Int(columns), Int(rows)))
+  _ = player.screen()
 }

@@ -29,9 +29,14 @@ fn main() {
   :started(child) = exec.start(program, options) else panic("it didn't start")
   terminal = Exec.stream(child, :input) else panic("it has no terminal")
   var screen = tui.Pane.new(80, 24, 0)
+  wait_for(terminal, edit screen, "P A R A D E")
+  terminal.add("\r".bytes)
   wait_for(terminal, edit screen, "1 march")
   terminal.add("h".bytes)
   wait_for(terminal, edit screen, "1 hurry")
+
+  // The real clock brings the band onto the first pontoon.
+  wait_for(terminal, edit screen, "Load, tonnes   0.7")
   terminal.add("q".bytes)
 
   // Read to the end, since it can't end while the terminal's buffer is full.
