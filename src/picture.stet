@@ -8,7 +8,7 @@ pub table Ink | code: u8 | is_backdrop: Bool {
   cloud       | 153      | true
   shallows    | 32       | true
   water       | 25       | true
-  sunken      | 18       | true
+  sunken      | 60       | true
   foam        | 231      | false
   grass       | 70       | false
   earth       | 95       | false
@@ -16,7 +16,7 @@ pub table Ink | code: u8 | is_backdrop: Bool {
   wet_planks  | 203      | false
   tank        | 243      | false
   boot        | 16       | false
-  wet_boot    | 51       | false
+  wet_boot    | 27       | false
   black       | 235      | false
   white       | 255      | false
   skin        | 216      | false
