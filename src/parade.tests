@@ -1,3 +1,5 @@
+import ./programme { Event }
+
 // Takes the whole parade over under one order.
 fn crossed(kinds: [Kind], order: Order) -> Parade {
   var parade = Parade.new(kinds)
@@ -30,4 +32,34 @@ test "a parade that the ripple wets in step is dry out of step" {
   kinds: List<Kind> = [:band, :dancers, :band, :float]
   expect crossed(kinds, :march).wet_boots() > 0
   expect crossed(kinds, :break_step).wet_boots() == 0
+}
+
+test "any orders end in a card, and the count of wet boots never falls" (
+  event: Event,
+  orders: List<(u8, Order, u8)>,
+) {
+  kinds = event.lineup()
+  var parade = Parade.new(kinds), wet_boots = 0
+  for (choice, order, ticks) in orders.first_items(20) {
+    parade.command(choice % kinds.size, order)
+    for _ in 0..ticks { parade.advance() }
+    expect parade.card().wet_boots >= wet_boots
+    wet_boots = parade.card().wet_boots
+  }
+
+  for at in 0..kinds.size { parade.command(at, :march) }
+  while not parade.procession.has_crossed() { parade.advance() }
+  card = parade.card()
+  expect wet_boots <= card.wet_boots <= kinds.sum(kind => 6 * Int(kind.abreast))
+  expect card.score() <= 100 - card.wet_boots
+}
+
+test "a full bridge that marks time for an hour shakes no harder than after two minutes" {
+  var parade = Parade.new(Event.carnival.lineup())
+  for _ in 0..650 { parade.advance() }
+  parade.command(0, :mark_time)
+  for _ in 0..2400 { parade.advance() }
+  early = parade.deck.ripple
+  for _ in 0..72_000 { parade.advance() }
+  expect (parade.deck.ripple - early).abs() < 0.01
 }

@@ -1,6 +1,6 @@
 // The units in their order of march. Only this module moves them.
 import ./units { Kind, Order, Unit }
-import ./weight { metre }
+import ./weight { bridge_length, metre }
 
 // A unit that comes this close to the one ahead is held up behind it.
 pub const closest_gap = 1 * metre
@@ -38,6 +38,17 @@ pub fn Procession.has_crossed(self) -> Bool { @units.all(unit => unit.has_crosse
 // A unit that has crossed takes no more orders, so that it can't block the far bank.
 pub fn Procession.command(edit self, at: Size, order: Order) {
   require at < @units.size
+
+  // The order reaches that unit alone, and moves nobody.
+  claim @units.size == old @units.size
+  claim every other, before in old @units {
+    @units[other]
+      == if other == at and before.front - before.kind.length < bridge_length {
+        Unit { ..before, order }
+      } else {
+        before
+      }
+  }
 
   if not @units[at].has_crossed() { @units[at].order = order }
 }

@@ -33,6 +33,10 @@ pub fn Unit.rear(self) -> Int { @front - @kind.length }
 pub fn Unit.has_crossed(self) -> Bool { @rear() >= bridge_length }
 
 pub fn Unit.load(self) -> Load {
+  // The load is the unit's whole weight, over the unit's whole length.
+  claim result.weight == @kind.weight and result.length == @kind.length
+  claim result.rear + result.length == @front
+
   Load { weight: @kind.weight, rear: @rear(), length: @kind.length }
 }
 
