@@ -24,9 +24,9 @@ fn y_of(level: Level) -> Int {
   waterline - 1 - level
 }
 
-// Returns where the bridge starts on a screen of this width. The near bank gets most of the spare
-// room, since that's where the units are spaced out.
-pub fn bridge_x(width: Size) -> Int { (width - column_count) * 3 / 4 }
+// Returns where the bridge starts on a screen of this width. The near bank gets a little more room,
+// since that's where the units are spaced out.
+pub fn bridge_x(width: Size) -> Int { (width - column_count) / 2 + 5 }
 
 pub fn draw(parade: Parade, width: Size) -> Picture {
   var picture = Picture.new(width, rows, :sky)
