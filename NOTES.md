@@ -17,3 +17,18 @@
 4. Marching in step builds a ripple that travels along the deck, and breaking step lets it die.
 5. The card is the judges' marks less the wet boots, and standing about never earns a mark.
 6. Every parade can be brought over dry for the top prize, and none by just watching.
+
+## Other rules
+- A unit that catches up with the one ahead is held a metre behind it, and its feet keep going.
+- A unit that has crossed marches on and takes no orders. If it was picked, the next one is.
+- Marks are earned for each stretch of the bridge that a unit's front covers.
+- A gap of up to 3 m earns full marks for tight ranks, falling to none at 13 m. The leader isn't
+  judged on its gap.
+- Standing on the bridge costs marching marks, down to 0: a halt costs half of what marching would
+  earn in that time, and marking time or being held up costs 15%. Waiting on the bank is free.
+- A whole rank gets wet together: 12 boots in a band, 10 in a float's crew and 8 among dancers.
+- The score can be below 0.
+- The two end pontoons are four times as buoyant as the rest, so the deck meets the banks gently.
+- Nothing is random, so the same orders at the same moments give the same card.
+- The game waits while the window is smaller than 80 by 24.
+- Best scores last until the program ends. Nothing is saved.
