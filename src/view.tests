@@ -107,6 +107,14 @@ test "the card sets the marks against the wet boots, and stays until r starts ag
   expect player.game().parade.clock == 0 and not player.screen().contains("CARD")
 }
 
+test "the card doesn't come until the last unit has left the deck" {
+  var player = Player.at_the_fete()
+  player.wait(1219)
+  expect not player.screen().contains("CARD") and player.screen().count("across") == 4
+  player.wait(1)
+  expect player.screen().contains("CARD")
+}
+
 test "the parade waits while the window is too small" {
   var player = Player.at_the_fete()
   player.session.resize(each((79, 24), (80, 23)))
