@@ -1,5 +1,6 @@
 // A parade as it's being played: which unit the player has picked, and whether time is running.
 import ./parade { Parade }
+import ./procession { has_obeyed, is_delivered }
 import ./programme { Event }
 import ./units { Order }
 import ./weight { bridge_length }
@@ -10,6 +11,12 @@ pub type Game {
   pub readonly picked: Size = 0,
   pub readonly is_paused: Bool = false,
 }
+  claim @picked < @parade.procession.units.size
+
+  // The picked unit can still take orders, unless it's the last and the crossing is over.
+  claim if @parade.procession.units[@picked].has_crossed() {
+    @picked == @parade.procession.units.size - 1
+  }
 
 pub fn Game.new(event: Event) -> Game { Game { event, parade: Parade.new(event.lineup()) } }
 
@@ -26,7 +33,11 @@ pub fn Game.pick(edit self, at: Int) {
   if @parade.procession.units.get(at) is some(unit) and not unit.has_crossed() { @picked = at }
 }
 
-pub fn Game.command(edit self, order: Order) { @parade.command(@picked, order) }
+pub fn Game.command(edit self, order: Order) {
+  claim is_delivered(order, @picked, old @parade.procession.units, @parade.procession.units)
+
+  @parade.command(@picked, order)
+}
 
 pub fn Game.toggle_pause(edit self) { @is_paused = not @is_paused }
 
@@ -36,9 +47,11 @@ pub fn Game.advance(edit self) {
     identical(self, old self)
   } else {
     @parade.clock == old @parade.clock + 1
+      and has_obeyed(old @parade.procession.units, @parade.procession.units)
   }
 
   if @is_paused or @is_over() { return }
   @parade.advance()
-  if @parade.procession.units[@picked].has_crossed() { @pick(@picked + 1) }
+  units = @parade.procession.units
+  if units[@picked].has_crossed() and @picked + 1 < units.size { @picked += 1 }
 }

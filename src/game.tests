@@ -28,3 +28,15 @@ test "time stops once the crossing is over" {
   game.advance()
   expect game.parade.clock == ticks
 }
+
+test "only a unit that can take orders is ever picked" {
+  var game = Game.new(:fete)
+  for _ in 0..749 { game.advance() }
+  expect game.picked == 0
+  game.advance()
+  expect game.picked == 1
+  game.pick(each(-1, 0, 5))
+  expect game.picked == 1
+  _ = game.watch_to_the_end()
+  expect game.picked == 4
+}

@@ -2,7 +2,7 @@
 import ./deck { Deck }
 import ./footfalls
 import ./judges { Card, Judges }
-import ./procession { Procession }
+import ./procession { Procession, has_obeyed, is_delivered }
 import ./units { Kind, Order, Unit, rank_count }
 
 // Whether each of a unit's ranks has been in the water.
@@ -27,13 +27,18 @@ pub fn Parade.new(kinds: [Kind]) -> Parade {
 
 pub fn Parade.command(edit self, at: Size, order: Order) {
   require at < @procession.units.size
-  claim @wet_ranks == old @wet_ranks
+  claim is_delivered(order, at, old @procession.units, @procession.units)
+
+  // Giving an order takes no time, and does nothing to the deck, the boots or the marks.
+  claim identical(self, Parade { ..old self, procession: @procession })
 
   @procession.command(at, order)
 }
 
 // Plays one tick. The boots are judged last, so that they're judged on what's drawn next.
 pub fn Parade.advance(edit self) {
+  claim has_obeyed(old @procession.units, @procession.units)
+
   // A rank gets wet exactly when the deck in its column is below the waterline, and never dries.
   claim every at, unit in @procession.units {
     every rank in 0..rank_count {

@@ -15,8 +15,18 @@ pub type Procession { pub readonly units: List<Unit> }
     @units[at].front + metre <= @units[at - 1].front - @units[at - 1].kind.length
   }
 
+  // A unit that has crossed marches on, so it can't block the far bank.
+  claim every unit in @units {
+    if unit.front - unit.kind.length >= bridge_length { unit.order is :march }
+  }
+
 // Forms the units up on the near bank.
 pub fn Procession.new(kinds: [Kind]) -> Procession {
+  claim result.units.size == kinds.size
+  claim every at, unit in result.units {
+    unit.kind == kinds[at] and unit.front < 0 and unit.order is :march
+  }
+
   var units = List<Unit>()
   for kind in kinds {
     front = if units.last() is some(ahead) { ahead.rear() - starting_gap } else { starting_line }
@@ -35,37 +45,41 @@ pub fn Procession.gap_ahead(self, at: Size) -> Int? {
 
 pub fn Procession.has_crossed(self) -> Bool { @units.all(unit => unit.has_crossed()) }
 
+// Whether the order reached that unit alone, unless it had crossed, and moved nobody.
+pub spec fn is_delivered(order: Order, at: Int, before: [Unit], after: [Unit]) -> Bool {
+  after.size == before.size and every other, unit in before {
+    after[other]
+      == if other == at and unit.front - unit.kind.length < bridge_length {
+        Unit { ..unit, order }
+      } else {
+        unit
+      }
+  }
+}
+
+// Whether each unit went at the pace of its order, as far as the one ahead left it room, and kept
+// that order unless it has now crossed.
+pub spec fn has_obeyed(before: [Unit], after: [Unit]) -> Bool {
+  after.size == before.size and every at, unit in before {
+    after[at].kind == unit.kind
+      and 0 <= after[at].front - unit.front <= unit.order.pace
+      and (after[at].front == unit.front + unit.order.pace
+        or (at > 0 and after[at].front + metre == after[at - 1].front - after[at - 1].kind.length))
+      and (after[at].order == unit.order or after[at].front - unit.kind.length >= bridge_length)
+  }
+}
+
 // A unit that has crossed takes no more orders, so that it can't block the far bank.
 pub fn Procession.command(edit self, at: Size, order: Order) {
   require at < @units.size
-
-  // The order reaches that unit alone, and moves nobody.
-  claim @units.size == old @units.size
-  claim every other, before in old @units {
-    @units[other]
-      == if other == at and before.front - before.kind.length < bridge_length {
-        Unit { ..before, order }
-      } else {
-        before
-      }
-  }
+  claim is_delivered(order, at, old @units, @units)
 
   if not @units[at].has_crossed() { @units[at].order = order }
 }
 
 // Moves every unit on by one tick.
 pub fn Procession.advance(edit self) {
-  // The same units stay in the same order, and none goes backward or outruns its pace.
-  claim @units.size == old @units.size
-  claim every at, before in old @units {
-    @units[at].kind == before.kind and 0 <= @units[at].front - before.front <= before.order.pace
-  }
-
-  // A unit falls short of its pace only if it's right behind another.
-  claim every at, before in old @units {
-    @units[at].front == before.front + before.order.pace
-      or (at > 0 and @units[at].front + metre == @units[at - 1].front - @units[at - 1].kind.length)
-  }
+  claim has_obeyed(old @units, @units)
 
   for at in 0..@units.size {
     pace = @units[at].order.pace

@@ -55,3 +55,14 @@ test "no orders make units pass or touch" (orders: List<(u8, Order, u8)>) {
     }
   }
 }
+
+test "an order stands until the unit has crossed, even while it's held up" {
+  var procession = Procession.new([:band, :band])
+  procession.command(0, :break_step)
+  procession.command(1, :hurry)
+  procession.run(833)
+  expect procession.gap_ahead(1) == 100
+  expect procession.units.map(unit => unit.order) == [:break_step, :hurry]
+  procession.run(1)
+  expect procession.units.map(unit => unit.order) == [:march, :hurry]
+}
