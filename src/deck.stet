@@ -66,6 +66,13 @@ pub fn Deck.advance(edit self, take forces: Forces) {
   @ripple = max(@top_speed(), 0.985 * @ripple)
 }
 
+// Returns the deck as `advance` would leave it, since a claim can't call a method that edits.
+pub fn Deck.advanced(self, forces: Forces) -> Deck {
+  var next = self
+  next.advance(forces)
+  next
+}
+
 // The deck runs straight from the middle of one pontoon to the next, and on up to each bank.
 fn Deck.sink_at(self, place: Int) -> F64 {
   half = span_length / 2

@@ -30,16 +30,41 @@ fn beat(order: Order, clock: Size) -> F64 {
 }
 
 // Returns the kilograms that rest on each pontoon.
-pub fn weights(units: [Unit]) -> weight.Shares { weight.combined(units.map(unit => unit.load())) }
+pub fn weights(units: [Unit]) -> weight.Shares {
+  claim weight.carries(result, units.map(unit => unit.load()))
 
-pub fn forces(units: [Unit], clock: Size) -> Forces {
+  // While every unit is wholly on the bridge, the pontoons carry every kilogram of them.
+  claim if units.all(unit => unit.kind.length <= unit.front <= weight.bridge_length) {
+    result.sum() == units.sum(unit => unit.kind.weight)
+  }
+
+  weight.combined(units.map(unit => unit.load()))
+}
+
+// Returns what the units' feet add to each pontoon's load at this moment, or take from it.
+fn stamping(units: [Unit], clock: Size) -> Forces {
+  claim if units.all(unit => unit.order is :halt) {
+    every force in result { force == 0.0 }
+  }
+
   var totals = [0.0; pontoon_count]
-  for pontoon, share in weights(units) { totals[pontoon] = F64(share) }
   for unit in units {
     strength = beat(unit.order, clock)
     stamp = Load { ..unit.load(), weight: unit.kind.stamp }
     for pontoon, share in stamp.shares() { totals[pontoon] += F64(share) * strength }
   }
 
+  totals
+}
+
+pub fn forces(units: [Unit], clock: Size) -> Forces {
+  // Each pontoon is pressed by the whole of its load, whatever the feet are doing.
+  claim every pontoon in 0..pontoon_count {
+    identical(result[pontoon], F64(weights(units)[pontoon]) + stamping(units, clock)[pontoon])
+  }
+
+  (loads, stamps) = (weights(units), stamping(units, clock))
+  var totals = [0.0; pontoon_count]
+  for pontoon in 0..pontoon_count { totals[pontoon] = F64(loads[pontoon]) + stamps[pontoon] }
   totals
 }

@@ -39,6 +39,9 @@ pub fn Parade.command(edit self, at: Size, order: Order) {
 pub fn Parade.advance(edit self) {
   claim has_obeyed(old @procession.units, @procession.units)
 
+  // The deck moves once, under the whole weight of every unit where it now stands.
+  claim identical(@deck, (old @deck).advanced(footfalls.forces(@procession.units, old @clock)))
+
   // A rank gets wet exactly when the deck in its column is below the waterline, and never dries.
   claim every at, unit in @procession.units {
     every rank in 0..rank_count {

@@ -63,3 +63,18 @@ test "a full bridge that marks time for an hour shakes no harder than after two 
   for _ in 0..72_000 { parade.advance() }
   expect (parade.deck.ripple - early).abs() < 0.01
 }
+
+test "a unit that's held up keeps stamping" {
+  ripples = [Order.march, Order.halt].map(order => {
+    var parade = Parade.new([:band, :band])
+    for _ in 0..400 { parade.advance() }
+    parade.command(0, :halt)
+    for _ in 0..20 { parade.advance() }
+    parade.command(1, order)
+    for _ in 0..1200 { parade.advance() }
+    expect parade.procession.gap_ahead(1) == 100
+    parade.deck.ripple
+  })
+
+  expect ripples[0] > 20.0 and ripples[1] < 1.0
+}

@@ -35,11 +35,26 @@ spec fn is_fair(share: Int, load: Load, from: Int, to: Int) -> Bool {
   (share - 1) * load.length < load.weight * overlap(load, from, to) < (share + 1) * load.length
 }
 
+// The whole kilograms of the load that lie before a place.
+spec fn part_before(load: Load, place: Int) -> Int {
+  load.weight * max(0, min(place - load.rear, load.length)) / load.length
+}
+
+// The whole kilograms of the load that lie between two places.
+pub spec fn part_between(load: Load, from: Int, to: Int) -> Int {
+  claim if from <= to { is_fair(result, load, from, to) }
+  claim if from <= load.rear and load.rear + load.length <= to { result == load.weight }
+  claim if from <= to and overlap(load, from, to) == 0 { result == 0 }
+
+  part_before(load, to) - part_before(load, from)
+}
+
 // Returns how much of the load's weight lies between two places. Rounding at the places, and not
 // within the stretch, gives what one stretch loses to the next.
 fn Load.weight_between(self, from: Int, to: Int) -> Int {
   require from <= to
   claim is_fair(result, self, from, to)
+  claim result == part_between(self, from, to)
 
   @weight_before(to) - @weight_before(from)
 }
@@ -56,6 +71,11 @@ pub fn Load.shares(self) -> Shares {
     is_fair(share, self, pontoon * span_length, (pontoon + 1) * span_length)
   }
 
+  claim result.sum() == part_between(self, 0, bridge_length)
+  claim every pontoon, share in result {
+    share == part_between(self, pontoon * span_length, (pontoon + 1) * span_length)
+  }
+
   var shares = List<Int>()
   for pontoon in 0..pontoon_count {
     shares.push(@weight_between(pontoon * span_length, (pontoon + 1) * span_length))
@@ -65,9 +85,20 @@ pub fn Load.shares(self) -> Shares {
   shares
 }
 
+// Whether each pontoon has the parts of these loads that are above it, and all of them together
+// have everything that's between the banks.
+pub spec fn carries(shares: [Int], loads: [Load]) -> Bool {
+  shares.sum() == loads.sum(load => part_between(load, 0, bridge_length))
+    and every pontoon, share in shares {
+      share
+        == loads.sum(load => part_between(load, pontoon * span_length, (pontoon + 1) * span_length))
+    }
+}
+
 // Returns what each pontoon carries when all of these loads are on the route at once.
 pub fn combined(loads: [Load]) -> Shares {
   claim every pontoon, total in result { total == loads.sum(load => load.shares()[pontoon]) }
+  claim carries(result, loads)
 
   var totals = List.filled(pontoon_count, 0)
   for load in loads {
