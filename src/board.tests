@@ -1,0 +1,111 @@
+import extra/tui { Color }
+import ./programme { Event }
+import ./units { Unit }
+
+fn drawn(game: Game, columns: Int = 80) -> Frame {
+  var frame = Frame.new((columns, 24))
+  draw(edit frame, game)
+  frame
+}
+
+// Returns the text in this many cells of a row, without the spaces around it.
+fn text_at(frame: Frame, column: Int, row: Int, width: Int) -> Text {
+  var text = ""
+  for glyph in frame.text()
+      .lines()[row]
+      .pad_end(frame.columns)
+      .char_list()[column..column + width] {
+    text.push_char(glyph)
+  }
+
+  text.trim()
+}
+
+fn Game.wait(edit self, ticks: Int) {
+  for _ in 0..ticks { @advance() }
+}
+
+// Works out a pontoon's load from the rule alone, a centimetre at a time.
+fn kilograms_above(pontoon: Int, units: [Unit]) -> F64 {
+  var total = 0.0
+  for unit in units {
+    for _ in max(500 * pontoon, unit.front - unit.kind.length)..min(
+      500 * pontoon + 500,
+      unit.front,
+    ) {
+      total += F64(unit.kind.weight) / F64(unit.kind.length)
+    }
+  }
+
+  total
+}
+
+test "the figure under each tank is the weight that's above it, all through a crossing" {
+  var game = Game.new(each(Event.all))
+  columns = each(80, 133)
+  while not game.is_over() {
+    game.wait(13)
+    frame = drawn(game, columns)
+    for pontoon in 0..12 {
+      figure = text_at(frame, scene.bridge_x(columns) + 5 * pontoon + 1, loads_row, 3)
+      shown = figure.to_float() else panic("there's no figure under a tank")
+
+      // A figure is rounded to 100 kg, and the share of each of two units to 1 kg.
+      expect (1000.0 * shown - kilograms_above(pontoon, game.parade.procession.units)).abs() < 52.0
+    }
+  }
+}
+
+test "a full bridge shows a load on every pontoon" {
+  var game = Game.new(:carnival)
+  game.wait(670)
+  expect text_at(drawn(game), 0, loads_row, 80)
+    == "Load, tonnes   1.4  2.3  1.8  0.5  0.7  1.4  2.3  1.8  0.3  0.4  0.4  0.7"
+}
+
+test "the heading has the marks and the wet boots so far" {
+  var game = Game.new(:fete)
+  game.wait(360)
+  expect text_at(drawn(game), 0, 0, 80).words().list().join(" ")
+    == "Village Fête Tight ranks 5 Steady marching 9 Wet boots 0"
+}
+
+test "each unit's panel has its order, its gap, and its weight or its wet boots" {
+  var game = Game.new(:fete)
+  game.wait(800)
+  game.pick(4)
+  game.command(:halt)
+  game.wait(45)
+  frame = drawn(game)
+  panels = [55, 45, 35, 25, 15].map(column => {
+    [0, 1, 2, 3].map(line => text_at(frame, column, panels_row + line, panel_width)).join("/")
+  })
+
+  expect panels == [
+    "1 Band/across//1.2 t",
+    "2 Dancers/march/gap 2 m/8 wet",
+    "3 Float/march/gap 2 m/30 wet",
+    "4 Band/march/gap 2 m/24 wet",
+    "5 Dancers/halt/gap 7 m/0.7 t",
+  ]
+}
+
+test "a gap is green while it earns full marks, and red once it earns none" {
+  described = [100, 101, 300, 301, 1299, 1300, 9900, 9901].map(gap => {
+    (text, style) = describe_gap(gap)
+    (text, style.color)
+  })
+
+  expected: List<(Text, Color)> = [
+    ("held up", :yellow),
+    ("gap 2 m", :green),
+    ("gap 3 m", :green),
+    ("gap 4 m", :yellow),
+    ("gap 13 m", :yellow),
+    ("gap 13 m", :red),
+    ("gap 99 m", :red),
+    ("far back", :red),
+  ]
+
+  expect described == expected
+}
