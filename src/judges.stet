@@ -3,7 +3,7 @@
 // Marks are earned for each centimetre of the bridge that a unit's front covers, so nothing can be
 // gained by lingering.
 import ./procession { Procession }
-import ./units { Order }
+import ./units { Order, Unit }
 import ./weight { bridge_length, metre }
 
 pub const full_marks = 50
@@ -38,6 +38,53 @@ pub type Judges { tight_credit: Size = 0, steady_credit: Size = 0, faults: Size 
 
 pub fn Judges.new() -> Judges { Judges {} }
 
+// How many centimetres of the bridge the unit's front has covered so far.
+pub spec fn progress(unit: Unit) -> Int { max(0, min(unit.front, bridge_length)) }
+
+// These three give the rules in NOTES.md for one unit, in the tick from `before` to `after`.
+spec fn steady_earned(before: [Unit], after: [Unit], at: Int) -> Int {
+  percent = match before[at].order {
+    :march => 100
+    :hurry => 40
+    :break_step => 30
+    :mark_time | :halt => 0
+  }
+
+  max(0, progress(after[at]) - progress(before[at])) * percent
+}
+
+spec fn tight_earned(before: [Unit], after: [Unit], at: Int) -> Int {
+  if at == 0 { return 0 }
+  gap = after[at - 1].front - after[at - 1].kind.length - after[at].front
+  max(0, progress(after[at]) - progress(before[at]))
+    * (max(0, min(13 * metre - gap, 10 * metre)) / 10)
+}
+
+spec fn fault_charged(before: [Unit], after: [Unit], at: Int) -> Int {
+  unit = before[at]
+  is_on_bridge = unit.front > 0 and unit.front - unit.kind.length < bridge_length
+  if after[at].front != unit.front or not is_on_bridge { return 0 }
+  Order.march.pace * (if unit.order is :halt { 50 } else { 15 })
+}
+
+// Whether the judges have added what each unit earned or lost in this tick, and nothing else.
+pub spec fn Judges.has_marked(self, earlier: Judges, before: [Unit], after: [Unit]) -> Bool {
+  places = range_list(0, before.size)
+  after.size == before.size
+    and @steady_credit == earlier.steady_credit + places.sum(at => steady_earned(before, after, at))
+    and @tight_credit == earlier.tight_credit + places.sum(at => tight_earned(before, after, at))
+    and @faults == earlier.faults + places.sum(at => fault_charged(before, after, at))
+}
+
+// A unit that stands earns nothing, whatever the others do, and on the bridge it always loses.
+pub proof fn standing_never_pays(before: [Unit], after: [Unit], at: Size) {
+  require at < before.size, after.size == before.size, after[at].front == before[at].front
+  claim steady_earned(before, after, at) == 0 and tight_earned(before, after, at) == 0
+  claim if 0 < before[at].front < bridge_length + before[at].kind.length {
+    fault_charged(before, after, at) > 0
+  }
+}
+
 // Watches one tick, given the procession before and after it.
 pub fn Judges.watch(edit self, before: Procession, after: Procession) {
   require before.units.size == after.units.size
@@ -48,8 +95,18 @@ pub fn Judges.watch(edit self, before: Procession, after: Procession) {
   }
 
   claim @faults >= old @faults
+  claim @has_marked(old self, before.units, after.units)
 
   for at, unit in before.units {
+    invariant @steady_credit
+      == old @steady_credit
+        + range_list(0, at).sum(done => steady_earned(before.units, after.units, done))
+    invariant @tight_credit
+      == old @tight_credit
+        + range_list(0, at).sum(done => tight_earned(before.units, after.units, done))
+    invariant @faults
+      == old @faults + range_list(0, at).sum(done => fault_charged(before.units, after.units, done))
+
     front = after.units[at].front
     covered = min(front, bridge_length) - max(unit.front, 0)
     if covered > 0 {

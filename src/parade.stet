@@ -38,6 +38,7 @@ pub fn Parade.command(edit self, at: Size, order: Order) {
 // Plays one tick. The boots are judged last, so that they're judged on what's drawn next.
 pub fn Parade.advance(edit self) {
   claim has_obeyed(old @procession.units, @procession.units)
+  claim @judges.has_marked(old @judges, old @procession.units, @procession.units)
 
   // The deck moves once, under the whole weight of every unit where it now stands.
   claim identical(@deck, (old @deck).advanced(footfalls.forces(@procession.units, old @clock)))
