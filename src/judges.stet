@@ -118,10 +118,46 @@ pub fn Judges.watch(edit self, before: Procession, after: Procession) {
   }
 }
 
+// Whether there's no more credit than the ground that these units have covered could have earned.
+pub spec fn Judges.is_deserved(self, units: [Unit]) -> Bool {
+  places = range_list(0, units.size)
+  @steady_credit <= places.sum(at => 100 * progress(units[at]))
+    and @tight_credit <= places.sum(at => if at == 0 { 0 } else { 100 * progress(units[at]) })
+}
+
+pub proof fn stays_deserved(earlier: Judges, later: Judges, before: [Unit], after: [Unit]) {
+  require earlier.is_deserved(before), later.has_marked(earlier, before, after)
+  require every at, unit in before { after[at].front >= unit.front }
+  claim later.is_deserved(after)
+}
+
+// The credit for one unit's faultless crossing.
+const perfect_crossing = 100 * bridge_length
+
+// Whether the credit is no more than a faultless crossing by this many units would earn.
+pub spec fn Judges.is_possible(self, unit_count: Int) -> Bool {
+  @steady_credit <= perfect_crossing * unit_count
+    and @tight_credit <= perfect_crossing * max(unit_count - 1, 0)
+}
+
+pub proof fn deserved_is_possible(judges: Judges, units: [Unit]) {
+  require judges.is_deserved(units)
+  claim judges.is_possible(units.size)
+}
+
+// Whether these marks are that credit's part of 50, rounded down and no lower than 0.
+spec fn is_marked(marks: Int, credit: Int, crossings: Int) -> Bool {
+  marks
+    == if credit <= 0 or crossings <= 0 { 0 } else { 50 * credit / (perfect_crossing * crossings) }
+}
+
 // Returns the marks for this much credit, where `crossings` perfect crossings earn them all.
 fn marks(credit: Int, crossings: Int) -> Marks {
+  proved require credit <= perfect_crossing * max(crossings, 0)
+  claim is_marked(result, credit, crossings)
+
   if credit <= 0 { return 0 }
-  full_marks * credit / (100 * bridge_length * crossings)
+  full_marks * credit / perfect_crossing / crossings
 }
 
 pub table Prize | title: Str       | lowest_score: Int {
@@ -132,8 +168,17 @@ pub table Prize | title: Str       | lowest_score: Int {
 
 pub data Card { tight_ranks: Marks, steady_marching: Marks, wet_boots: Size }
 
+// Whether the card has the marks that these judges have given to this many units.
+pub spec fn Judges.has_signed(self, card: Card, unit_count: Int) -> Bool {
+  is_marked(card.tight_ranks, @tight_credit, unit_count - 1)
+    and is_marked(card.steady_marching, @steady_credit - @faults, unit_count)
+}
+
 // The leader has nobody to keep up with, so it's only judged on its marching.
 pub fn Judges.card(self, unit_count: Size, wet_boots: Size) -> Card {
+  proved require @is_possible(unit_count)
+  claim @has_signed(result, unit_count) and result.wet_boots == wet_boots
+
   Card {
     tight_ranks: marks(@tight_credit, unit_count - 1),
     steady_marching: marks(@steady_credit - @faults, unit_count),
@@ -141,8 +186,19 @@ pub fn Judges.card(self, unit_count: Size, wet_boots: Size) -> Card {
   }
 }
 
-pub fn Card.score(self) -> Int { @tight_ranks + @steady_marching - @wet_boots }
+pub fn Card.score(self) -> Int {
+  claim result + @wet_boots == @tight_ranks + @steady_marching
+
+  @tight_ranks + @steady_marching - @wet_boots
+}
 
 pub fn Card.prize(self) -> Prize? {
+  claim match result {
+    some(:gold) => @score() >= 75
+    some(:silver) => 60 <= @score() < 75
+    some(:bronze) => 40 <= @score() < 60
+    none => @score() < 40
+  }
+
   Prize.all.first_where(prize => @score() >= prize.lowest_score)
 }

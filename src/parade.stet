@@ -16,6 +16,7 @@ pub type Parade {
   judges: Judges = Judges.new(),
 }
   claim @wet_ranks.size == @procession.units.size
+  claim @judges.is_deserved(@procession.units)
 
 pub fn Parade.new(kinds: [Kind]) -> Parade {
   claim every ranks in result.wet_ranks { not ranks.has(true) }
@@ -40,6 +41,12 @@ pub fn Parade.advance(edit self) {
   claim has_obeyed(old @procession.units, @procession.units)
   claim @judges.has_marked(old @judges, old @procession.units, @procession.units)
 
+  // A tick in which nobody moves can't raise either mark.
+  claim if every at, unit in @procession.units { unit.front == (old @procession.units)[at].front } {
+    @card().tight_ranks == (old self).card().tight_ranks
+      and @card().steady_marching <= (old self).card().steady_marching
+  }
+
   // The deck moves once, under the whole weight of every unit where it now stands.
   claim identical(@deck, (old @deck).advanced(footfalls.forces(@procession.units, old @clock)))
 
@@ -54,6 +61,7 @@ pub fn Parade.advance(edit self) {
   before = copy @procession
   @procession.advance()
   @judges.watch(before, @procession)
+  proof judges.stays_deserved(old @judges, @judges, before.units, @procession.units)
   @deck.advance(footfalls.forces(@procession.units, @clock))
   for at, unit in @procession.units { @wet_ranks[at] = after_wading(@wet_ranks[at], unit, @deck) }
   @clock += 1
@@ -67,17 +75,40 @@ fn after_wading(take ranks: WetRanks, unit: Unit, deck: Deck) -> WetRanks {
   ranks
 }
 
+// The boots in a unit's wet ranks, by the numbers in NOTES.md.
+spec fn Parade.boots_in_wet_ranks(self, at: Int) -> Int {
+  boots = match @procession.units[at].kind {
+    :band => 12
+    :float => 10
+    :dancers => 8
+  }
+
+  boots * @wet_ranks[at].count_of(true)
+}
+
 pub fn Parade.wet_boots_in(self, at: Size) -> Int {
   require at < @procession.units.size
+  claim result == @boots_in_wet_ranks(at)
 
   2 * Int(@procession.units[at].kind.abreast) * @wet_ranks[at].count(is_wet => is_wet)
 }
 
 pub fn Parade.wet_boots(self) -> Int {
+  claim result == range_list(0, @wet_ranks.size).sum(at => @boots_in_wet_ranks(at))
+
   var total = 0
   for at in 0..@procession.units.size { total += @wet_boots_in(at) }
   total
 }
 
 // Returns the card as it stands, which is final once the procession has crossed.
-pub fn Parade.card(self) -> Card { @judges.card(@procession.units.size, @wet_boots()) }
+pub fn Parade.card(self) -> Card {
+  // The type of a mark only makes one above 50 a panic. This says that there never is one.
+  claim never panics
+
+  claim @judges.has_signed(result, @procession.units.size)
+  claim result.wet_boots == range_list(0, @wet_ranks.size).sum(at => @boots_in_wet_ranks(at))
+
+  proof judges.deserved_is_possible(@judges, @procession.units)
+  @judges.card(@procession.units.size, @wet_boots())
+}

@@ -78,3 +78,18 @@ test "a unit that's held up keeps stamping" {
 
   expect ripples[0] > 20.0 and ripples[1] < 1.0
 }
+
+test "a wet rank is 12 boots in a band, 10 in a float's crew and 8 among dancers" {
+  var parade = Parade.new([:band, :float, :dancers])
+  (at, boots) = each((0, 12), (1, 10), (2, 8))
+  parade.wet_ranks[at][each(0..rank_count)] = true
+  expect parade.wet_boots_in(at) == boots and parade.card().wet_boots == boots
+  parade.wet_ranks[at] = [true, true, true]
+  expect parade.card().score() == -3 * boots
+}
+
+test "a parade with no gaps to judge gets a card too" {
+  expect crossed([], :march).card() == Card { tight_ranks: 0, steady_marching: 0, wet_boots: 0 }
+  expect crossed([:band], :march).card()
+    == Card { tight_ranks: 0, steady_marching: 50, wet_boots: 0 }
+}
