@@ -63,6 +63,18 @@ test "a full bridge shows a load on every pontoon" {
     == "Load, tonnes   1.4  2.3  1.8  0.5  0.7  1.4  2.3  1.8  0.3  0.4  0.4  0.7"
 }
 
+// The scene's own tests read the deck and the boots back from its colours.
+test "below the units' tags, the board shows the scene just as it's painted" {
+  var game = Game.new(:carnival)
+  columns = each(80, 133)
+  while not game.is_over() {
+    game.wait(13)
+    var alone = Frame.new((columns, scene.rows))
+    scene.draw(game.parade, columns).put(edit alone, 0)
+    expect drawn(game, columns).runs()[2..15] == alone.runs()[1..]
+  }
+}
+
 test "the heading has the marks and the wet boots so far" {
   var game = Game.new(:fete)
   game.wait(360)

@@ -22,6 +22,10 @@ pub type Level = Int where -8 <= it <= 10  // This is as far as the picture reac
 pub const bank_level = level_of(0.0)
 
 fn level_of(sink: F64) -> Level {
+  // The levels below 0 are for a deck that has sunk by more than its height above the water.
+  claim if -1e6 <= sink <= freeboard { result >= 0 }
+  claim if freeboard + 0.001 <= sink <= 1e6 { result < 0 }
+
   ((freeboard - sink) / level_height).floor().to_int_clamped(-8, 10)
 }
 
@@ -89,7 +93,12 @@ fn Deck.sink_at(self, place: Int) -> F64 {
 }
 
 // Returns the level of the roadway in this column, on the bridge or on either bank.
-pub fn Deck.level(self, column: Int) -> Level { level_of(@sink_at(column * metre + metre / 2)) }
+pub fn Deck.level(self, column: Int) -> Level {
+  // Nobody gets wet on a bank.
+  claim if not 0 <= column < column_count { result >= 0 }
+
+  level_of(@sink_at(column * metre + metre / 2))
+}
 
 pub fn Deck.is_awash(self, column: Int) -> Bool { @level(column) < 0 }
 

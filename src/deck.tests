@@ -45,3 +45,22 @@ test "a knock reaches each pontoon later than the one before, and then dies away
   // Drag takes an eighth of the motion each second, which leaves 1/1800 of it after a minute.
   expect deck.top_speed() < first_speed / 1800.0
 }
+
+test "the deck is awash once it has sunk by more than 50 cm" {
+  (sink, level) = each((41.0, 1), (41.1, 0), (50.0, 0), (50.1, -1), (1000.0, -8), (-1000.0, 10))
+  deck = Deck { pontoons: [Pontoon { sink }; pontoon_count] }
+  expect deck.level(27) == level and deck.is_awash(27) == (level < 0)
+}
+
+test "the roadway runs straight from bank to pontoon to pontoon" {
+  var deck = Deck.new()
+  for at, edit pontoon in deck.pontoons { pontoon.sink = 10.0 * F64(at + 1) }
+  expect [0, 125, 250, 500, 750, 875, 5500, 5750, 5875, 6000].map(place => deck.sink_at(place))
+    == [0.0, 5.0, 10.0, 15.0, 20.0, 22.5, 115.0, 120.0, 60.0, 0.0]
+}
+
+test "the two end pontoons are four times as buoyant as the rest" {
+  for pontoon in 0..12 {
+    expect buoyancy(pontoon) == buoyancy(5) * (if pontoon is 0 | 11 { 4.0 } else { 1.0 })
+  }
+}

@@ -33,6 +33,14 @@ pub table Ink | code: u8 | is_backdrop: Bool {
 pub fn Ink.color(self) -> Color { :numbered(@code) }
 
 pub type Picture { pub readonly width: Size, pixels: List<List<Ink>> }
+  claim every row in @pixels { row.size == @width }
+
+pub spec fn Picture.height(self) -> Int { @pixels.size }
+
+// This is none outside the picture.
+pub spec fn Picture.ink_at(self, x: Int, y: Int) -> Ink? {
+  if 0 <= y < @pixels.size and 0 <= x < @width { @pixels[y][x] } else { none }
+}
 
 // `rows` counts cells, so the picture is twice as many pixels tall.
 pub fn Picture.new(width: Size, rows: Size, ink: Ink) -> Picture {

@@ -28,7 +28,19 @@ fn y_of(level: Level) -> Int {
 // since that's where the units are spaced out.
 pub fn bridge_x(width: Size) -> Int { (width - column_count) / 2 + 5 }
 
+// Whether the roadway in this column shows at the deck's level, and as wet just if it's under
+// water.
+spec fn shows_road(picture: Picture, deck: Deck, column: Int) -> Bool {
+  y = waterline - 1 - deck.level(column)
+  picture.ink_at(bridge_x(picture.width) + column, y)
+    == if y >= waterline { Ink.wet_planks } else { Ink.planks }
+}
+
 pub fn draw(parade: Parade, width: Size) -> Picture {
+  claim if width >= 80 {
+    every column in 0..column_count { shows_road(result, parade.deck, column) }
+  }
+
   var picture = Picture.new(width, rows, :sky)
   draw_landscape(edit picture, parade.clock)
   draw_tanks(edit picture, parade.deck)
@@ -68,6 +80,10 @@ fn draw_tanks(edit picture: Picture, deck: Deck) {
 }
 
 fn draw_deck(edit picture: Picture, deck: Deck) {
+  claim if picture.width >= 80 and picture.height() == height {
+    every column in 0..column_count { shows_road(picture, deck, column) }
+  }
+
   for column in 0..column_count {
     ink = if deck.is_awash(column) { Ink.wet_planks } else { Ink.planks }
     picture.paint(bridge_x(picture.width) + column, y_of(deck.level(column)), ink)

@@ -21,10 +21,24 @@ fn colors_on_screen(parade: Parade, width: Size) -> List<List<Color>> {
   columns
 }
 
+fn is_road(color: Color) -> Bool {
+  color == Ink.planks.color() or color == Ink.wet_planks.color()
+}
+
+// Expects one pixel of roadway in each column, which looks wet just if it's under the surface.
+fn check_planks(screen: [List<Color>], surface: Int) {
+  for pixels in screen[bridge_x(screen.size)..][..60] {
+    road = pixels.find_where(is_road) else panic("the deck is hidden")
+    expect pixels.count(is_road) == 1
+    expect (pixels[road] == Ink.wet_planks.color()) == (road >= surface)
+  }
+}
+
 // Finds the water and the deck by their colours alone, as a player does.
 fn check_boots(parade: Parade, was_wet: [parade.WetRanks], width: Size) {
   screen = colors_on_screen(parade, width)
   surface = screen[bridge_x(width)].find(Ink.shallows.color()) else panic("there's no river")
+  check_planks(screen, surface)
   for at, unit in parade.procession.units {
     for rank in 0..rank_count {
       is_wet = parade.wet_ranks[at][rank]
@@ -35,9 +49,7 @@ fn check_boots(parade: Parade, was_wet: [parade.WetRanks], width: Size) {
       }
 
       pixels = screen[bridge_x(width) + column]
-      road = pixels.find_where(
-        color => color == Ink.planks.color() or color == Ink.wet_planks.color()
-      ) else panic("the deck is hidden")
+      road = pixels.find_where(is_road) else panic("the deck is hidden")
       expect is_wet == (was_wet[at][rank] or road >= surface)
       expect pixels[road - 1] == (if is_wet { Ink.wet_boot } else { Ink.boot }).color()
     }
@@ -67,4 +79,27 @@ test "the same holds on a wide screen, for floats that jam the bridge" {
   }
 
   expect parade.wet_boots() > 0
+}
+
+test "the same holds under any orders" (event: Event, orders: List<(u8, Order, u8)>) {
+  var parade = Parade.new(event.lineup())
+  for _ in 0..500 { parade.advance() }
+  for (choice, order, ticks) in orders.first_items(8) {
+    parade.command(choice % parade.procession.units.size, order)
+    for _ in 0..ticks { parade.advance() }
+    advance_and_check(edit parade, 80)
+  }
+}
+
+test "each tank hangs from the roadway, and is dark where it's under water" {
+  var parade = Parade.new(Event.carnival.lineup())
+  for _ in 0..670 { parade.advance() }
+  screen = colors_on_screen(parade, 80)
+  for pontoon in 0..12 {
+    pixels = screen[bridge_x(80) + 5 * pontoon + 2]
+    road = pixels.find_where(is_road) else panic("the deck is hidden")
+    for y in road + 1..min(road + 9, 28) {
+      expect pixels[y] == (if y < 20 { Ink.tank } else { Ink.sunken }).color()
+    }
+  }
 }

@@ -44,4 +44,9 @@ pub fn Unit.load(self) -> Load {
 pub fn Unit.first_column(self) -> Int { @front.floor_div(metre) - 1 }
 
 // Returns the column in which this rank's boots are.
-pub fn Unit.rank_column(self, rank: Rank) -> Int { @first_column() - Int(@kind.ranks[rank]) }
+pub fn Unit.rank_column(self, rank: Rank) -> Int {
+  // Some of that column is beneath the unit, and none of it is ahead.
+  claim @front - @kind.length < (result + 1) * metre <= @front
+
+  @first_column() - Int(@kind.ranks[rank])
+}
