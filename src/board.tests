@@ -80,6 +80,8 @@ test "the heading has the marks and the wet boots so far" {
   game.wait(360)
   expect text_at(drawn(game), 0, 0, 80).words().list().join(" ")
     == "Village Fête Tight ranks 5 Steady marching 9 Wet boots 0"
+  game.wait(860)
+  expect text_at(drawn(game), 0, 0, 80).ends_with("Wet boots 62")
 }
 
 test "each unit's panel has its order, its gap, and its weight or its wet boots" {

@@ -143,6 +143,11 @@ test "the title screen keeps the best score, and not the latest" {
   expect player.game().parade.card().score() == 38
   player.press("\r")
   expect player.screen().contains("Best: 70")
+
+  // It stays beside its own parade when another is chosen.
+  player.press(down)
+  screen = player.screen()
+  expect screen.count("Best") == 1 and screen.contains("stamping    Best: 70")
 }
 
 test "the title screen's parade comes round again" {
