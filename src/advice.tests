@@ -21,3 +21,30 @@ test "two floats are warned of as soon as the first is on the bridge" {
 test "in every parade, the wave is warned of before it wets a boot" {
   expect warnings_while_dry(each(Event.all).lineup()).has(:rippling)
 }
+
+test "floats are warned of while they're under 8 m apart, until the second reaches the far bank" {
+  (wait, is_close) = each((59, true), (60, false))
+  var parade = Parade.new([:float, :float])
+  parade.command(1, :halt)
+  for _ in 0..wait { parade.advance() }
+  parade.command(1, :march)
+  while not parade.procession.has_crossed() {
+    parade.advance()
+    warning = for_parade(parade)
+    if warning == :awash { continue }
+    units = parade.procession.units
+    expect (warning == :crowded(2)) == (is_close and units[0].front > 0 and units[1].front < 6000)
+  }
+}
+
+test "water on any part of the deck is warned of, ahead of anything else" {
+  var parade = Parade.new(each(Event.all).lineup()), floods = 0
+  while not parade.procession.has_crossed() {
+    parade.advance()
+    is_flooded = List.filled_by(60, column => parade.deck.level(column)).any(level => level < 0)
+    expect (for_parade(parade) == :awash) == is_flooded
+    if is_flooded { floods += 1 }
+  }
+
+  expect floods > 0
+}

@@ -104,6 +104,25 @@ test "each unit's panel has its order, its gap, and its weight or its wet boots"
   ]
 }
 
+test "each unit's tag is over its middle" {
+  var game = Game.new(:fete)
+  game.wait(360)
+
+  // The band is from 21 m to 30 m along the bridge, which starts in column 15.
+  expect text_at(drawn(game), 15 + 21, scene_row, 9) == "1 march"
+}
+
+test "the gauge is green until it's half full, which is when the ripple is worth a warning" {
+  var game = Game.new(:fete)
+  for _ in 0..100 {
+    game.wait(5)
+    runs = drawn(game).runs()[ripple_row]
+    bar = runs.first_where(run => run.text.contains("■")) else continue
+    is_strong = game.parade.deck.ripple >= 80.0
+    expect (bar.text.char_count() >= 6) == is_strong and (bar.style.color != :green) == is_strong
+  }
+}
+
 test "a gap is green while it earns full marks, and red once it earns none" {
   described = [100, 101, 300, 301, 1299, 1300, 9900, 9901].map(gap => {
     (text, style) = describe_gap(gap)

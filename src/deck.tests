@@ -64,3 +64,9 @@ test "the two end pontoons are four times as buoyant as the rest" {
     expect buoyancy(pontoon) == buoyancy(5) * (if pontoon is 0 | 11 { 4.0 } else { 1.0 })
   }
 }
+
+test "a pontoon that's rising counts toward the ripple" {
+  var deck = Deck.new()
+  deck.advance(pressing(5, -1800.0))
+  expect (deck.ripple - 50.0).abs() < 0.001
+}

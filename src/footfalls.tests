@@ -56,6 +56,12 @@ test "a stride takes a second at a march, and 0.7 s at a hurry" {
   }
 }
 
+test "out of step, the three ranks land together only once in ten seconds" {
+  for clock in 1..=200 {
+    expect not [0, 1, 2].all(rank => tread(:break_step, rank, clock) > 0.999)
+  }
+}
+
 test "neither weight nor stamping reaches a pontoon that the unit isn't over" {
   (kind, order) = (each(Kind.all), each(Order.all))
   for front in -100..7300 by 50 {

@@ -31,7 +31,11 @@ test "time stops once the crossing is over" {
 
 test "only a unit that can take orders is ever picked" {
   var game = Game.new(:fete)
+  game.pick(1)
   for _ in 0..749 { game.advance() }
+
+  // The leader's front is on the far bank, but its rear isn't.
+  game.pick(0)
   expect game.picked == 0
   game.advance()
   expect game.picked == 1

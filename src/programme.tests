@@ -41,3 +41,9 @@ test "no one order for the whole parade wins gold" {
   order = each(Order.hurry, Order.break_step)
   expect play(each(Event.all), (_, _) => order).prize() != :gold
 }
+
+test "each parade is what its blurb says" {
+  expect Event.all.map(event => event.lineup().size) == [5, 6, 8]
+  expect Event.market_day.lineup()[2..4] == [:float, :float]
+  expect Event.carnival.lineup().count(kind => kind is :float) == 4
+}

@@ -103,3 +103,36 @@ test "each tank hangs from the roadway, and is dark where it's under water" {
     }
   }
 }
+
+test "there's a splash only while a rank is standing in the water" {
+  var parade = Parade.new([:float, :float]), splashes = 0
+  while not parade.procession.has_crossed() {
+    parade.advance()
+    is_wading = parade.procession.units.any(unit => {
+      [0, 1, 2].any(rank => parade.deck.level(unit.rank_column(rank)) < 0)
+    })
+
+    if colors_on_screen(parade, 80).any(pixels => pixels.has(Ink.foam.color())) {
+      expect is_wading
+      splashes += 1
+    }
+  }
+
+  expect splashes > 0
+}
+
+test "a unit's feet are seen to move unless it has halted" {
+  order = each(Order.all)
+  var parade = Parade.new([:band])
+  parade.command(0, order)
+
+  // Only a raised knee is navy, in the column ahead of the first rank's boots.
+  var poses = Set<Bool>()
+  for _ in 0..20 {
+    parade.advance()
+    column = parade.procession.units[0].rank_column(0)
+    poses.add(colors_on_screen(parade, 80)[bridge_x(80) + column + 1].has(Ink.navy.color()))
+  }
+
+  expect poses.size == if order is :halt { 1 } else { 2 }
+}

@@ -19,10 +19,14 @@ fn Player.at_the_fete() -> Player {
   player
 }
 
-fn Player.screen(edit self) -> Text {
+fn Player.frame(edit self) -> Frame {
   edit app = @app
-  @session.render((edit provider) => with ui.View = edit provider { show(edit app) }).text()
+  @session.render((edit provider) => with ui.View = edit provider { show(edit app) })
 }
+
+fn Player.screen(edit self) -> Text { @frame().text() }
+
+fn Player.highlights(edit self) -> Text { ui.highlighted_text(@frame()).words().list().join(" ") }
 
 fn Player.press(edit self, keys: Str) {
   @session.send_keys(keys)
@@ -51,6 +55,45 @@ test "the arrows pick units as they stand on the screen, and stop at each end" {
   var player = Player.at_the_fete()
   player.press("{right}h{left}{left}b8t{left.repeat(9)}s")
   expect player.orders() == [:hurry, :march, :mark_time, :march, :halt]
+}
+
+test "each digit picks its own unit" {
+  at = each(0..8)
+  var player = Player.new()
+  player.press("{up}\r{at + 1}s")
+  expect player.orders().find(:halt) == at and player.orders().count(order => order is :halt) == 1
+}
+
+test "the picked unit is highlighted, in the sky and in its panel" {
+  var player = Player.at_the_fete()
+  player.wait(300)
+  expect player.highlights() == "1 march 1 Band"
+  (key, tag) = each(("m", "march"), ("h", "hurry"), ("b", "break"), ("t", "mark"), ("s", "halt"))
+  player.press("2{key}")
+  expect player.highlights() == "2 {tag} 2 Dancers"
+}
+
+test "the chosen parade is highlighted" {
+  var player = Player.new()
+  player.press(down)
+  expect player.highlights() == "Market Day"
+}
+
+test "r doesn't restart a crossing that's under way" {
+  var player = Player.at_the_fete()
+  player.wait(5)
+  player.press("r\r")
+  expect player.game().parade.clock == 5
+}
+
+test "a tick is played every 50 ms, and no sooner" {
+  var player = Player.at_the_fete()
+  for _ in 0..100 {
+    player.session.advance(10ms)
+    _ = player.screen()
+  }
+
+  expect player.game().parade.clock == 20
 }
 
 test "a pause stops the parade, but orders can still be given" {
