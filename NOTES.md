@@ -24,8 +24,12 @@
 - Marks are earned for each stretch of the bridge that a unit's front covers.
 - A gap of up to 3 m earns full marks for tight ranks, falling to none at 13 m. The leader isn't
   judged on its gap.
-- Standing on the bridge costs marching marks, down to 0: a halt costs half of what marching would
-  earn in that time, and marking time or being held up costs 15%. Waiting on the bank is free.
+- Standing with any part of a unit on the bridge costs marching marks, down to 0: a halt costs half
+  of what marching would earn in that time, and marking time or being held up costs 15%. Waiting on
+  the near bank is free.
+- The card comes when the last unit's rear reaches the far bank.
+- One warning shows at a time: water on the deck, else a float within 8 m of a float just ahead of
+  it, else a strong ripple.
 - A whole rank gets wet together: 12 boots in a band, 10 in a float's crew and 8 among dancers.
 - The score can be below 0.
 - The two end pontoons are four times as buoyant as the rest, so the deck meets the banks gently.

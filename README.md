@@ -27,20 +27,37 @@ bronze 40. The floats' crews get wet first, and the bands and dancers make most 
 ## What's proved
 - **No weight is lost at the joints.** When a unit is wholly on the bridge, the pontoons' shares add
   up to exactly its weight. Wherever it is, each pontoon's share is the part that's above it, to
-  within a kilogram, and the shares of several units add up. Passing those loads on to the bobbing
-  deck is only tested.
+  within a kilogram, and the shares of several units add up. In every tick the deck is handed those
+  whole loads plus the stamping, of which there's none if everyone has halted. That the stamping
+  averages nothing, and how the deck moves under it all, are only tested.
 - **Units never pass each other,** or come within a metre. Each moves at the pace of its order
-  unless it's right behind another, and an order changes only the unit that it's given to.
+  unless it's right behind another. An order changes only the picked unit, and stands until the next
+  order or until that unit has crossed. Then it marches on.
 - **A rank's boots get wet exactly when the deck's level in their column is below the waterline,**
-  and they stay wet. Those are just the levels that map to rows under water in the picture. That the
-  deck and the boots are painted there, and the adding up of wet boots, are only tested.
-- **While the whole parade stands still, the judges give no credit** and forgive no fault. Turning
-  that into marks is only tested.
+  and they stay wet. That column is beneath the unit, and no bank is ever under water. The picture
+  has the roadway at that same level in every column, and in wet planks just where it's below the
+  waterline. Working out the level from the pontoons, painting the water and the boots, and getting
+  the picture onto the screen are only tested.
+- **Each unit earns and loses just what the rules say,** in every tick. One that stands earns
+  nothing, whatever the others do, and is charged while any of it is on the bridge. Neither mark can
+  rise while the whole parade stands still.
+- **The card adds up.** Each mark is its share of a perfect crossing, and can never come to more than
+  50. The wet boots are those of the wet ranks, the score is the marks less the wet boots, and the
+  prize follows the score. Printing those figures is only tested.
+- **A crossing is over exactly when the whole of every unit is on the far bank.** Time stops then and
+  during a pause, and at no other tick. That the card is shown then is only tested.
+
+Apart from working out the card, which is proved not to panic, these are about calls that return.
 
 ## What's only tested
 - The wave: it builds under a regular beat, travels, dies out of step and doesn't grow without end.
-- The colours of every frame of whole crossings are read back, to check the wet boots against them.
+  A hurry stamps half as hard again as a march, and no stamp reaches a pontoon that's not beneath it.
+- The colours of every frame of whole crossings are read back, to check the planks and the wet boots
+  against them. The load that's shown under each tank is read back too, through whole crossings.
 - Each parade can be won dry for gold, and watching it or giving everyone one order doesn't do that.
-- The marks, the card, the warnings, the keys, any size of window, and putting the terminal back.
+- The best scores, the panels, the warnings, the keys, any size of window, and putting the terminal
+  back.
 
-That each mark is from 0 to 50 is checked as the game runs.
+## What's checked as the game runs
+Outside the card, an index or a sum that the compiler couldn't show to be safe is checked where it's
+used, and so is each letter of a sprite. None of the rules above depends on such a check.
