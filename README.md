@@ -41,17 +41,17 @@ bronze 40. The floats' crews get wet first, and the bands and dancers make most 
 - **Each unit earns and loses just what the rules say,** in every tick. One that stands earns
   nothing, whatever the others do, and is charged while any of it is on the bridge. Neither mark can
   rise while the whole parade stands still.
-- **The card adds up.** Each mark is its share of a perfect crossing, and can never come to more than
-  50. The wet boots are those of the wet ranks, the score is the marks less the wet boots, and the
-  prize follows the score. Printing those figures is only tested.
-- **A crossing is over exactly when the whole of every unit is on the far bank.** Time stops then and
-  during a pause, and at no other tick. That the card is shown then is only tested.
+- **The card adds up.** Each mark is its share of a perfect crossing, and can't come to more
+  than 50. The wet boots are those of the wet ranks, the score is the marks less the wet boots, and
+  the prize follows the score. Printing those figures is only tested.
+- **A crossing is over exactly when the whole of every unit is on the far bank.** Nothing moves
+  after that, or during a pause. That the card is shown then is only tested.
 
 Apart from working out the card, which is proved not to panic, these are about calls that return.
 
 ## What's only tested
 - The wave: it builds under a regular beat, travels, dies out of step and doesn't grow without end.
-  A hurry stamps half as hard again as a march, and no stamp reaches a pontoon that's not beneath it.
+  A hurry stamps half as hard again as a march, and a unit stamps only on the pontoons beneath it.
 - The colours of every frame of whole crossings are read back, to check the planks and the wet boots
   against them. The load that's shown under each tank is read back too, through whole crossings.
 - Each parade can be won dry for gold, and watching it or giving everyone one order doesn't do that.
@@ -60,4 +60,4 @@ Apart from working out the card, which is proved not to panic, these are about c
 
 ## What's checked as the game runs
 Outside the card, an index or a sum that the compiler couldn't show to be safe is checked where it's
-used, and so is each letter of a sprite. None of the rules above depends on such a check.
+used, and so is each letter of a sprite.
