@@ -1,3 +1,4 @@
+import colors { ColorSupport }
 import extra/tui { Color, Frame }
 import ./programme { Event }
 import ./units { Order }
@@ -135,4 +136,54 @@ test "a unit's feet are seen to move unless it has halted" {
   }
 
   expect poses.size == if order is :halt { 1 } else { 2 }
+}
+
+// Text can be finer than a pixel, so a terminal is read in slices of an eighth of a cell.
+const slices_per_pixel = 4
+
+table is_inked(glyph: Char, slice: Int) -> Bool {
+  '█' | _     => true
+  '▀' | 0..=3 => true
+  '▄' | 4..=7 => true
+  '~' | 3..=4 => true
+  _   | _     => false
+}
+
+// Returns the colour of each slice in each column, on a white on black terminal with this palette.
+fn slices_on_terminal(parade: Parade, palette: ColorSupport) -> List<List<Color>> {
+  var frame = Frame.new((80, rows)), terminal = tui.Pane.new(80, rows, 0)
+  draw(parade, 80).put(edit frame, 0)
+  _ = terminal.push(frame.runs().map(runs => tui.format_runs(runs, palette)).join("\r\n"))
+  var columns = List.filled(80, List.filled(8 * rows, Color.black))
+  for row, runs in terminal.frame(0).runs() {
+    var x = 0
+    for run in runs {
+      ink = if run.style.color is :usual { Color.white } else { run.style.color }
+      paper = if run.style.background is :usual { Color.black } else { run.style.background }
+      for glyph in run.text.chars {
+        for slice in 0..8 {
+          columns[x][8 * row + slice] = if is_inked(glyph, slice) { ink } else { paper }
+        }
+
+        x += 1
+      }
+    }
+  }
+
+  columns
+}
+
+// Looks down from this row of pixels, and returns the first slice that doesn't look like the sky.
+fn end_of_air(slices: [Color], y: Int) -> Int {
+  top = slices_per_pixel * y
+  top + (slices[top..].find_where(color => color != slices[0]) else panic("there's no river"))
+}
+
+test "with 16 colours or none, the deck looks under water when it wets the first boot" {
+  var parade = Parade.new([:float, :float])
+  while parade.wet_boots() == 0 { parade.advance() }
+  screen = slices_on_terminal(parade, each(ColorSupport.no_color, ColorSupport.ansi16))
+  surface = end_of_air(screen[bridge_x(80) + 59], y_of(parade.deck.level(59)) + 1)
+  lowest = List.filled_by(60, column => y_of(parade.deck.level(column))).max() else panic("no deck")
+  expect slices_per_pixel * lowest >= surface
 }
