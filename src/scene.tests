@@ -187,3 +187,34 @@ test "with 16 colours or none, the deck looks under water when it wets the first
   lowest = List.filled_by(60, column => y_of(parade.deck.level(column))).max() else panic("no deck")
   expect slices_per_pixel * lowest >= surface
 }
+
+const palettes: [ColorSupport; 4] = [:true_color, :ansi256, :ansi16, :no_color]
+
+test "on every kind of terminal, the air seen under the deck is what it has left before it's wet" {
+  var parade = Parade.new(each(Event.all).lineup())
+  palette = each(palettes)
+  while not parade.procession.has_crossed() {
+    screen = slices_on_terminal(parade, palette)
+    for column in 0..60 {
+      // A tank, a wheel or a splash may be in the way.
+      is_clear = column % 5 is 0 | 4
+        and parade.procession.units.all(unit => not unit.rear() - 200 < 100 * column <= unit.front)
+      level = parade.deck.level(column)
+      if not is_clear or level < 0 { continue }
+      below = y_of(level) + 1
+      expect end_of_air(screen[bridge_x(80) + column], below) == slices_per_pixel * (below + level)
+    }
+
+    for _ in 0..37 { parade.advance() }
+  }
+}
+
+test "on every terminal with colour, wet and dry look different, from each other and the backdrop" {
+  palette = each(palettes[..3])
+  inks: List<Ink> = [:sky, :shallows, :tank, :sunken, :planks, :wet_planks, :boot, :wet_boot]
+  looks = inks.map(ink => {
+    tui.format_runs([tui.Run { text: "█", style: tui.Style { color: ink.color() } }], palette)
+  })
+
+  expect Set.of(looks).size == inks.size
+}
