@@ -6,7 +6,7 @@ import extra/tui { Color, Frame, Style }
 pub table Ink | code: u8 | is_backdrop: Bool {
   sky         | 117      | true
   cloud       | 153      | true
-  shallows    | 32       | true
+  shallows    | 31       | true
   water       | 25       | true
   sunken      | 60       | true
   foam        | 231      | false
@@ -58,7 +58,8 @@ pub fn Picture.paint_down(edit self, x: Int, top: Int, end: Int, ink: Ink) {
 
 fn cell(upper: Ink, lower: Ink) -> (Str, Style) {
   if upper.is_backdrop and lower.is_backdrop {
-    return (if upper is :shallows { "~" } else { " " }, backdrop_style(upper))
+    // The line is at the very top of its cell, so that even without colour a wet deck is below it.
+    return (if upper is :shallows { "▔" } else { " " }, backdrop_style(upper))
   }
 
   if upper == lower {
@@ -72,7 +73,7 @@ fn cell(upper: Ink, lower: Ink) -> (Str, Style) {
   ("▀", Style { color: upper.color(), background: lower.color() })
 }
 
-fn backdrop_style(ink: Ink) -> Style { Style { color: Ink.sky.color(), background: ink.color() } }
+fn backdrop_style(ink: Ink) -> Style { Style { color: Ink.navy.color(), background: ink.color() } }
 
 // Draws the picture from this row of the frame down.
 pub fn Picture.put(self, edit frame: Frame, top: Int) {
@@ -92,5 +93,5 @@ test "without colour, shapes stand out from the sky and the waterline is marked"
   picture.paint(3, 2, :shallows)
   picture.paint(4, 0, :red)
   picture.put(edit frame, 0)
-  expect frame.text().lines() == ["▀▄█", "  █~"]
+  expect frame.text().lines() == ["▀▄█", "  █▔"]
 }

@@ -145,7 +145,7 @@ table is_inked(glyph: Char, slice: Int) -> Bool {
   '█' | _     => true
   '▀' | 0..=3 => true
   '▄' | 4..=7 => true
-  '~' | 3..=4 => true
+  '▔' | 0     => true
   _   | _     => false
 }
 
