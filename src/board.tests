@@ -104,6 +104,21 @@ test "each unit's panel has its order, its gap, and its weight or its wet boots"
   ]
 }
 
+// Returns the line of a unit's panel that's about its gap, on a screen of 80 columns.
+fn gap_line(frame: Frame, unit_count: Int, at: Int) -> Text {
+  text_at(frame, 30 + 5 * unit_count - 10 * at, panels_row + 2, panel_width)
+}
+
+test "a unit is no longer shown as held up once the one ahead marches on" {
+  var game = Game.new(:fete)
+  game.command(:mark_time)
+  game.wait(20)
+  expect gap_line(drawn(game), 5, 1) == "held up"
+  game.command(:march)
+  game.wait(200)
+  expect gap_line(drawn(game), 5, 1) == "gap 1 m"
+}
+
 test "each unit's tag is over its middle" {
   var game = Game.new(:fete)
   game.wait(360)
