@@ -1,6 +1,6 @@
 import extra/tui { Color }
 import ./programme { Event }
-import ./units { Unit }
+import ./units { Order, Unit }
 
 fn drawn(game: Game, columns: Int = 80) -> Frame {
   var frame = Frame.new((columns, 24))
@@ -117,6 +117,26 @@ test "a unit is no longer shown as held up once the one ahead marches on" {
   game.command(:march)
   game.wait(200)
   expect gap_line(drawn(game), 5, 1) == "gap 1 m"
+}
+
+test "under any orders, the units shown as held up are those that then fall short of their pace" (
+  event: Event,
+  orders: List<(u8, Order, u8)>,
+) {
+  var game = Game.new(event)
+  for (choice, order, ticks) in orders.first_items(12) {
+    game.wait(ticks)
+    game.pick(choice % event.lineup().size)
+    game.command(order)
+    if game.is_over() { break }
+    (frame, before) = (drawn(game), copy game.parade.procession.units)
+    game.advance()
+    for at, unit in before {
+      if unit.has_crossed() { continue }
+      is_short = game.parade.procession.units[at].front - unit.front < unit.order.pace
+      expect (gap_line(frame, before.size, at) == "held up") == is_short
+    }
+  }
 }
 
 test "each unit's tag is over its middle" {
