@@ -6,7 +6,6 @@ import ./game { Game }
 import ./judges
 import ./parade { Parade }
 import ./picture { Ink }
-import ./procession
 import ./scene
 import ./weight
 
@@ -101,8 +100,12 @@ fn draw_panel(edit frame: Frame, game: Game, at: Size) {
   } else {
     frame.put(x, panels_row, name, if at == game.picked { highlight } else { Style { bold: true } })
     frame.put(x, panels_row + 1, unit.order.tag, plain)
-    (gap, style) = describe_gap(game.parade.procession.gap_ahead(at))
-    frame.put(x, panels_row + 2, gap, style)
+    if game.parade.procession.is_held_up(at) {
+      frame.put(x, panels_row + 2, "held up", Style { color: :yellow })
+    } else {
+      (gap, style) = describe_gap(game.parade.procession.gap_ahead(at))
+      frame.put(x, panels_row + 2, gap, style)
+    }
   }
 
   wet_boots = game.parade.wet_boots_in(at)
@@ -116,7 +119,6 @@ fn draw_panel(edit frame: Frame, game: Game, at: Size) {
 // The colour says what the judges think of the gap.
 fn describe_gap(gap_ahead: Int?) -> (Text, Style) {
   gap = gap_ahead else return ("leading", faint)
-  if gap == procession.closest_gap { return ("held up", Style { color: :yellow }) }
   metres = gap.ceil_div(weight.metre)
   style = Style {
     color: if gap <= judges.tight_gap {

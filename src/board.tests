@@ -165,7 +165,7 @@ test "a gap is green while it earns full marks, and red once it earns none" {
   })
 
   expected: List<(Text, Color)> = [
-    ("held up", :yellow),
+    ("gap 1 m", :green),
     ("gap 2 m", :green),
     ("gap 3 m", :green),
     ("gap 4 m", :yellow),

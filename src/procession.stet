@@ -2,8 +2,8 @@
 import ./units { Kind, Order, Unit }
 import ./weight { bridge_length, metre }
 
-// A unit that comes this close to the one ahead is held up behind it.
-pub const closest_gap = 1 * metre
+// A unit can come no closer than this to the one ahead.
+const closest_gap = 1 * metre
 
 const starting_gap = 2 * metre
 const starting_line = -6 * metre
@@ -91,4 +91,14 @@ pub fn Procession.advance(edit self) {
 
     if @units[at].has_crossed() { @units[at].order = :march }
   }
+}
+
+// Whether the one ahead is about to keep this unit from the pace of its order. The gap alone can't
+// say, since a unit can follow right behind another that's just as fast.
+pub fn Procession.is_held_up(self, at: Size) -> Bool {
+  require at < @units.size
+
+  var next = self
+  next.advance()
+  next.units[at].front - @units[at].front < @units[at].order.pace
 }
