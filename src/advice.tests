@@ -48,3 +48,9 @@ test "water on any part of the deck is warned of, ahead of anything else" {
 
   expect floods > 0
 }
+
+test "a float that has crossed is no reason to hold the next one back" {
+  var parade = Parade.new([:float, :float])
+  while not parade.procession.units[0].has_crossed() { parade.advance() }
+  expect for_parade(parade) is none
+}
