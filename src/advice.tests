@@ -1,5 +1,5 @@
 import ./programme { Event }
-import ./units { Kind }
+import ./units { Kind, Order }
 
 // Returns the different warnings that are given before the first boot is wet, in order.
 fn warnings_while_dry(kinds: [Kind]) -> List<Warning> {
@@ -53,4 +53,21 @@ test "a float that has crossed is no reason to hold the next one back" {
   var parade = Parade.new([:float, :float])
   while not parade.procession.units[0].has_crossed() { parade.advance() }
   expect for_parade(parade) is none
+}
+
+test "floats are only called too close while the first weighs on the pontoons" (
+  kinds: [Kind; 4],
+  orders: List<(u8, Order, u8)>,
+) {
+  var parade = Parade.new([:float, :float] + kinds)
+  to_the_end = List.filled_by(6, at => (u8(at), Order.march, u8(255)))
+  for (choice, order, ticks) in orders.first_items(8) + to_the_end {
+    parade.command(choice % 6, order)
+    for _ in 0..ticks {
+      parade.advance()
+      some(:crowded(number)) = for_parade(parade) else continue
+      pair = parade.procession.units[number - 2..number]
+      expect pair.all(unit => unit.kind is :float) and pair[0].load().shares().sum() > 0
+    }
+  }
 }
