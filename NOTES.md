@@ -29,7 +29,7 @@
   the near bank is free.
 - The card comes when the last unit's rear reaches the far bank.
 - One warning shows at a time: water on the deck, else a float within 8 m of a float just ahead of
-  it, else a strong ripple.
+  it that's on the bridge, else a strong ripple.
 - A whole rank gets wet together: 12 boots in a band, 10 in a float's crew and 8 among dancers.
 - The score can be below 0.
 - The two end pontoons are four times as buoyant as the rest, so the deck meets the banks gently.

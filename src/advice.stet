@@ -1,7 +1,7 @@
 // What the bridge keeper would shout. It has no effect on the parade or the marks.
 import ./deck
 import ./parade { Parade }
-import ./weight { bridge_length, metre }
+import ./weight { metre }
 
 // In centimetres a second. A ripple this strong is enough to dip a float's crew.
 pub const strong_ripple = 80.0
@@ -32,7 +32,7 @@ pub fn for_parade(parade: Parade) -> Warning? {
   for at in 1..units.size {
     (ahead, behind) = (units[at - 1], units[at])
     is_close = parade.procession.gap_ahead(at) is some(gap) and gap < safe_float_gap
-    is_in_danger = ahead.front > 0 and behind.front < bridge_length
+    is_in_danger = ahead.front > 0 and not ahead.has_crossed()
     if ahead.kind is :float and behind.kind is :float and is_close and is_in_danger {
       return :crowded(at + 1)
     }

@@ -22,7 +22,7 @@ test "in every parade, the wave is warned of before it wets a boot" {
   expect warnings_while_dry(each(Event.all).lineup()).has(:rippling)
 }
 
-test "floats are warned of while they're under 8 m apart, until the second reaches the far bank" {
+test "floats are warned of while they're under 8 m apart, until the first has crossed" {
   (wait, is_close) = each((59, true), (60, false))
   var parade = Parade.new([:float, :float])
   parade.command(1, :halt)
@@ -33,7 +33,7 @@ test "floats are warned of while they're under 8 m apart, until the second reach
     warning = for_parade(parade)
     if warning == :awash { continue }
     units = parade.procession.units
-    expect (warning == :crowded(2)) == (is_close and units[0].front > 0 and units[1].front < 6000)
+    expect (warning == :crowded(2)) == (is_close and units[0].front > 0 and units[0].rear() < 6000)
   }
 }
 
