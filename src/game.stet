@@ -28,18 +28,31 @@ pub fn Game.is_over(self) -> Bool {
   @parade.procession.has_crossed()
 }
 
-// Does nothing if there's no such unit, or it has already crossed.
 pub fn Game.pick(edit self, at: Int) {
+  // Only the pick changes, and not even that if there's no such unit or it has already crossed.
+  claim identical(self, Game { ..old self, picked: @picked })
+  claim if 0 <= at < @parade.procession.units.size
+      and not @parade.procession.units[at].has_crossed() {
+    @picked == at
+  } else {
+    @picked == old @picked
+  }
+
   if @parade.procession.units.get(at) is some(unit) and not unit.has_crossed() { @picked = at }
 }
 
 pub fn Game.command(edit self, order: Order) {
   claim is_delivered(order, @picked, old @parade.procession.units, @parade.procession.units)
+  claim identical(self, Game { ..old self, parade: @parade }) and @parade.clock == old @parade.clock
 
   @parade.command(@picked, order)
 }
 
-pub fn Game.toggle_pause(edit self) { @is_paused = not @is_paused }
+pub fn Game.toggle_pause(edit self) {
+  claim identical(self, Game { ..old self, is_paused: not old @is_paused })
+
+  @is_paused = not @is_paused
+}
 
 pub fn Game.advance(edit self) {
   // Nothing changes during a pause or behind the card. At any other time, one tick is played.
@@ -49,6 +62,9 @@ pub fn Game.advance(edit self) {
     @parade.clock == old @parade.clock + 1
       and has_obeyed(old @parade.procession.units, @parade.procession.units)
   }
+
+  // The pick never leaves a unit that can still take orders, so an order can't go astray.
+  claim if not @parade.procession.units[old @picked].has_crossed() { @picked == old @picked }
 
   if @is_paused or @is_over() { return }
   @parade.advance()
