@@ -38,6 +38,10 @@ pub type Judges { tight_credit: Size = 0, steady_credit: Size = 0, faults: Size 
 
 pub fn Judges.new() -> Judges { Judges {} }
 
+pub spec fn Judges.is_blank(self) -> Bool {
+  @tight_credit == 0 and @steady_credit == 0 and @faults == 0
+}
+
 // How many centimetres of the bridge the unit's front has covered so far.
 pub spec fn progress(unit: Unit) -> Int { max(0, min(unit.front, bridge_length)) }
 

@@ -20,6 +20,7 @@ pub type Parade {
 
 pub fn Parade.new(kinds: [Kind]) -> Parade {
   claim every ranks in result.wet_ranks { not ranks.has(true) }
+  claim result.judges.is_blank()
 
   procession = Procession.new(kinds)
   wet_ranks = List.filled(procession.units.size, [false; rank_count])

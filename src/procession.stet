@@ -81,6 +81,15 @@ pub fn Procession.command(edit self, at: Size, order: Order) {
 pub fn Procession.advance(edit self) {
   claim has_obeyed(old @units, @units)
 
+  // Whatever the paces are, a unit that's told to stand does, and any other moves if it has room.
+  claim every at, unit in old @units {
+    if unit.order is :halt | :mark_time {
+      @units[at].front == unit.front
+    } else {
+      @units[at].front > unit.front or @gap_ahead(at) == metre
+    }
+  }
+
   for at in 0..@units.size {
     pace = @units[at].order.pace
     @units[at].front += if @gap_ahead(at) is some(gap) {
