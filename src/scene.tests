@@ -1,7 +1,7 @@
 import colors { ColorSupport }
 import extra/tui { Color, Frame }
 import ./programme { Event }
-import ./units { Order }
+import ./units { Kind, Order }
 
 // Reads the colour of each pixel back from the cells that a terminal would be sent.
 fn colors_on_screen(parade: Parade, width: Size) -> List<List<Color>> {
@@ -217,4 +217,21 @@ test "on every terminal with colour, wet and dry look different, from each other
   })
 
   expect Set.of(looks).size == inks.size
+}
+
+test "the ranks are evenly spaced, except that a float's crew walk ahead of its cart and behind it" {
+  // This is the row of pixels on the roadway, from the unit's rear to its front.
+  (kind, expected) =
+    each((Kind.band, ".B..B..B."), (Kind.dancers, ".B..B..B."), (Kind.float, "B.O...O..B.B"))
+
+  parade = Parade.new([kind])
+  var seen = ""
+  for pixels in colors_on_screen(parade, 133)[..bridge_x(133) - 6].last_items(kind.length / 100) {
+    color = pixels[y_of(deck.bank_level) - 1]
+    seen.add(
+      if color == Ink.boot.color() { "B" } else if color == Ink.black.color() { "O" } else { "." }
+    )
+  }
+
+  expect seen == expected
 }

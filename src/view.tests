@@ -86,6 +86,20 @@ test "r doesn't restart a crossing that's under way" {
   expect player.game().parade.clock == 5
 }
 
+test "no letter, digit or sign does anything unless the screen offers it" {
+  (opening, ticks, offered) = each(("", 0, "q"), ("\r", 300, "mhbts 12345q"), ("\r", 1300, "rq"))
+  var player = Player.new()
+  player.press(opening)
+  for _ in 0..ticks { player.app.advance() }
+  before = player.frame().runs()
+  for code in 32..127 {
+    key = Char(u8(code))
+    if offered.char_list().has(key.lower_ascii()) { continue }
+    player.press("{key}")
+    expect player.frame().runs() == before and not player.session.has_quit()
+  }
+}
+
 test "a tick is played every 50 ms, and no sooner" {
   var player = Player.at_the_fete()
   for _ in 0..100 {
