@@ -31,19 +31,21 @@ bronze 40. The floats' crews get wet first, and the bands and dancers make most 
   whole loads plus the stamping, of which there's none if everyone has halted. That the stamping
   averages nothing, and how the deck moves under it all, are only tested.
 - **Units never pass each other,** or come within a metre. Each moves at the pace of its order
-  unless it's right behind another. An order changes only the picked unit, and stands until the next
-  order or until that unit has crossed. Then it marches on.
+  unless it's right behind another, and one that halts or marks time stays where it is. An order
+  changes only the picked unit, and stands until the next order or until that unit has crossed. Then
+  it marches on. Picking and pausing change nothing else, and the pick only moves by itself once its
+  unit has crossed. Which key does what is only tested.
 - **A rank's boots get wet exactly when the deck's level in their column is below the waterline,**
-  and they stay wet. That column is beneath the unit, and no bank is ever under water. The picture
-  has the roadway at that same level in every column, and in wet planks just where it's below the
-  waterline. Working out the level from the pontoons, painting the water and the boots, and getting
-  the picture onto the screen are only tested.
+  and they stay wet. That column is at least partly beneath the unit, and no bank is ever under
+  water. The picture has the roadway at that same level in every column, and in wet planks just
+  where it's below the waterline. Working out the level from the pontoons, painting the water and
+  the boots, and getting the picture onto the screen are only tested.
 - **Each unit earns and loses just what the rules say,** in every tick. One that stands earns
   nothing, whatever the others do, and is charged while any of it is on the bridge. Neither mark can
   rise while the whole parade stands still.
-- **The card adds up.** Each mark is its share of a perfect crossing, and can't come to more
-  than 50. The wet boots are those of the wet ranks, the score is the marks less the wet boots, and
-  the prize follows the score. Printing those figures is only tested.
+- **The card adds up.** Each mark starts from nothing, is its share of a perfect crossing rounded
+  down, and can't come to more than 50. The wet boots are those of the wet ranks, the score is the
+  marks less the wet boots, and the prize follows the score. Printing those figures is only tested.
 - **A crossing is over exactly when the whole of every unit is on the far bank.** Nothing moves
   after that, or during a pause. That the card is shown then is only tested.
 
@@ -54,6 +56,7 @@ Apart from working out the card, which is proved not to panic, these are about c
   A hurry stamps half as hard again as a march, and a unit stamps only on the pontoons beneath it.
 - The colours of every frame of whole crossings are read back, to check the planks and the wet boots
   against them. The load that's shown under each tank is read back too, through whole crossings.
+- The water is seen to begin at the waterline with full colour, 256 colours, 16 or none.
 - Each parade can be won dry for gold, and watching it or giving everyone one order doesn't do that.
 - The best scores, the panels, the warnings, the keys, any size of window, and putting the terminal
   back.
