@@ -10,7 +10,7 @@
 - **Does a boot count again if it's dipped again?** No. The card counts boots, and not dips.
 - **May a unit stamp harder than it weighs?** Hurrying dancers do, with 975 kg against 700, so at
   the top of a stride they pull the deck up. It averages out to their weight. Capping the stamp at
-  the weight would be truer, and would make a hurry's worst ripple about a fifth smaller.
+  the weight would be truer, and would make a hurry's worst ripple 15% to 19% smaller.
 - **Should the loads that are shown add up exactly?** Each is rounded to 0.1 t by itself, so a
   5.4 t float can read 1.4, 2.3 and 1.8. Making them add up would leave each figure less accurate.
 
