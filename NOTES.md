@@ -1,18 +1,7 @@
 # Notes
 
 ## Open questions about the spec
-- **Is halting the same as marking time?** The spec names both. They're two orders here: a unit
-  that marks time keeps stamping to the drum, and one that halts stands quite still.
-- **What about a unit that's half on the bank?** The bank carries the part that stands on it, and
-  the pontoons carry all the rest.
-- **What are "tight ranks"?** Taken to be the gap between each unit and the one ahead, since that's
-  what pulls against keeping heavy loads apart.
-- **Does a boot count again if it's dipped again?** No. The card counts boots, and not dips.
-- **May a unit stamp harder than it weighs?** Hurrying dancers do, with 975 kg against 700, so at
-  the top of a stride they pull the deck up. It averages out to their weight. Capping the stamp at
-  the weight would be truer, and would make a hurry's worst ripple 15% to 19% smaller.
-- **Should the loads that are shown add up exactly?** Each is rounded to 0.1 t by itself, so a
-  5.4 t float can read 1.4, 2.3 and 1.8. Making them add up would leave each figure less accurate.
+None.
 
 ## Rules that must always hold
 1. All of a unit's weight is carried by what's beneath it. None is lost at a joint, and none lands
@@ -22,8 +11,22 @@
 4. Marching in step builds a ripple that travels along the deck, and breaking step lets it die.
 5. The card is the judges' marks less the wet boots, and standing about never earns a mark.
 6. Every parade can be brought over dry for the top prize, and none by just watching.
+7. The forecast comes true. If I give no order, a unit's next rank gets wet in just the second that
+   its panel said, and a unit with no forecast gets no wetter for 9 seconds.
+8. Looking ahead changes nothing. The same orders at the same moments give the same crossing and
+   marks, whether I give them by k or one by one, and the keeper never gives an order unasked.
+9. Pressing k once a second from the start, at any fixed point in the second, brings each parade
+   over dry.
 
 ## Other rules
+- Halting and marking time are two orders. A unit that marks time keeps stamping to the drum, and
+  one that halts stands quite still.
+- When a unit is partly on a bank, the bank carries that part, and the pontoons carry all the rest.
+- "Tight ranks" means the gap between each unit and the one ahead.
+- The card counts boots, and not dips, so a boot that's dipped again doesn't count again.
+- A stamp isn't capped at the unit's weight. Hurrying dancers stamp with 975 kg against their 700,
+  so at the top of a stride they pull the deck up. It averages out to their weight.
+- Each load that's shown is rounded to 0.1 t by itself, so a 5.4 t float can read 1.4, 2.3 and 1.8.
 - A unit that catches up with the one ahead is held a metre behind it, and its feet keep going.
   Its panel says "held up" only while that keeps it from the pace of its order.
 - A unit that has crossed marches on and takes no orders. If it was picked, the next one is.
@@ -36,12 +39,28 @@
 - The marching mark never shows less than 0, but standing goes on costing, and what's owed comes out
   of the marks that are earned later.
 - The card comes when the last unit's rear reaches the far bank.
-- One warning shows at a time: water on the deck, else a float within 8 m of a float just ahead of
-  it that's on the bridge, else a strong ripple. That one stays until the ripple has died down,
-  even if everyone has broken step.
+- "The deck is under water!" shows while any of it is, except that the notice of a pause takes its
+  place. There are no other warnings.
 - A whole rank gets wet together: 12 boots in a band, 10 in a float's crew and 8 among dancers.
 - The score can be below 0.
 - The two end pontoons are four times as buoyant as the rest, so the deck meets the banks gently.
 - Nothing is random, so the same orders at the same moments give the same card.
 - The game waits while the window is smaller than 80 by 24.
 - Best scores last until the program ends. Nothing is saved.
+
+### The bridge keeper
+All times are the crossing's own, which stops during a pause.
+- A forecast is the time until the unit's next dry rank gets wet, if that's within 9 seconds,
+  rounded up to whole seconds. It follows each order at once, even during a pause.
+- At the start and at each whole second, the keeper tries these plans, each as if given now and kept
+  for 9 seconds: all march; all break step; and for each float, rearmost first, halt it and all
+  behind while the rest break step. A float has a plan only while a unit ahead of it hasn't crossed.
+- The call is the plan that wets the fewest dry boots. On a tie, it's the one that brings the fewest
+  dry boots to less than 2 cm above the water, or lower, by the deck's exact height in their column.
+  On a further tie, it's the earliest. If it wets any boots, it adds "Some will get wet."
+- The call stays until the next whole second, whatever orders are given. It stands out while taking
+  it would change an order, and is faint otherwise.
+- k gives the call that's showing to every unit that hasn't crossed, even during a pause, and changes
+  neither the pick nor the pause. It does nothing on the menu or the card.
+- A press that changes an order is a call taken. The card gives this crossing's count, unless it's 0,
+  and the count has no effect on the marks. The card shows no call or forecast.
