@@ -2,6 +2,7 @@
 import extra/tui { Color, Frame, Style }
 import ./advice
 import ./footfalls
+import ./forecast
 import ./game { Game }
 import ./judges
 import ./parade { Parade }
@@ -19,6 +20,7 @@ const gauge_width = 12
 const plain = Style {}
 const faint = Style { dim: true }
 const wet = Style { color: :cyan, bold: true }
+const urgent = Style { color: :yellow, bold: true }
 
 const highlight = Style {
   color: Ink.gold.color(),
@@ -32,9 +34,9 @@ pub fn draw(edit frame: Frame, game: Game) {
   scene.draw(game.parade, frame.columns).put(edit frame, scene_row)
   draw_loads(edit frame, game.parade)
   draw_ripple(edit frame, game)
-  for at in 0..game.parade.procession.units.size {
+  for at, wet_in in forecast.seconds_until_wet(game.parade) {
     draw_tag(edit frame, game, at)
-    draw_panel(edit frame, game, at)
+    draw_panel(edit frame, game, at, wet_in)
   }
 }
 
@@ -89,7 +91,7 @@ fn draw_tag(edit frame: Frame, game: Game, at: Size) {
 }
 
 // The panels are in the same order as the units, with the leader's on the right.
-fn draw_panel(edit frame: Frame, game: Game, at: Size) {
+fn draw_panel(edit frame: Frame, game: Game, at: Size, wet_in: Int?) {
   units = game.parade.procession.units
   unit = units[at]
   x = (frame.columns + units.size * panel_width) / 2 - (at + 1) * panel_width
@@ -114,6 +116,8 @@ fn draw_panel(edit frame: Frame, game: Game, at: Size) {
   } else {
     frame.put(x, panels_row + 3, "{tonnes(unit.kind.weight)} t", faint)
   }
+
+  if wet_in is some(seconds) { frame.put(x, panels_row + 4, "wet in {seconds}s", urgent) }
 }
 
 // The colour says what the judges think of the gap.

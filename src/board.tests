@@ -139,6 +139,47 @@ test "under any orders, the units shown as held up are those that then fall shor
   }
 }
 
+// Returns this line of each unit's panel, the leader's first, on a screen of 80 columns.
+fn panel_lines(game: Game, line: Int) -> List<Text> {
+  (frame, unit_count) = (drawn(game), game.parade.procession.units.size)
+  List.filled_by(unit_count, at => {
+    text_at(frame, 30 + 5 * unit_count - 10 * at, panels_row + line, panel_width)
+  })
+}
+
+fn forecasts(game: Game) -> List<Text> { panel_lines(game, 4) }
+
+test "the panels say who will get wet at the fête, and when" {
+  var game = Game.new(:fete)
+  game.wait(420)
+  expect forecasts(game) == ["", "", "", "", ""]
+  game.wait(20)
+  expect forecasts(game) == ["", "", "wet in 9s", "", ""]
+  game.wait(160)
+  expect forecasts(game) == ["", "wet in 8s", "wet in 1s", "wet in 5s", ""]
+}
+
+test "during a pause, the forecast follows each order at once" {
+  var game = Game.new(:fete)
+  game.wait(440)
+  game.toggle_pause()
+  game.pick(4)
+  game.command(:break_step)
+  expect forecasts(game) == ["", "", "", "", ""]
+  game.command(:march)
+  expect forecasts(game) == ["", "", "wet in 9s", "", ""]
+  game.pick(2)
+  game.command(:halt)
+  expect forecasts(game)[2] == "wet in 3s"
+}
+
+test "a unit's wet boots stay in view beside its forecast" {
+  var game = Game.new(:market_day)
+  game.wait(520)
+  expect panel_lines(game, 3)[2..5] == ["10 wet", "20 wet", "1.2 t"]
+  expect forecasts(game)[2..5] == ["wet in 2s", "wet in 8s", "wet in 9s"]
+}
+
 test "each unit's tag is over its middle" {
   var game = Game.new(:fete)
   game.wait(360)

@@ -5,6 +5,7 @@
 import ./weight { bridge_length, metre, pontoon_count, span_length }
 
 pub const tick = 50ms
+pub const ticks_per_second = 1000 / tick.ms()
 
 // These are tuned together, so that the deck resonates at the beat of a march.
 const inertia = 1.8     // The force that speeds a pontoon up by 1 cm/s in each second.
