@@ -101,6 +101,9 @@ pub fn Deck.level(self, column: Int) -> Level {
   level_of(@sink_at(column * metre + metre / 2))
 }
 
+// Returns how far the roadway in this column is above the water, before it's rounded to a level.
+pub fn Deck.height(self, column: Int) -> F64 { freeboard - @sink_at(column * metre + metre / 2) }
+
 pub fn Deck.is_awash(self, column: Int) -> Bool { @level(column) < 0 }
 
 // Returns the speed of the fastest pontoon, in centimetres a second.

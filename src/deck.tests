@@ -52,6 +52,13 @@ test "the deck is awash once it has sunk by more than 50 cm" {
   expect deck.level(27) == level and deck.is_awash(27) == (level < 0)
 }
 
+test "the exact height is taken in the middle of a column, as the level is" {
+  var deck = Deck.new()
+  deck.pontoons[5].sink = 60.0
+  expect [-1, 22, 27, 60].map(column => deck.height(column)) == [50.0, 50.0, -10.0, 50.0]
+  expect (deck.height(26) - 2.0).abs() < 0.001
+}
+
 test "the roadway runs straight from bank to pontoon to pontoon" {
   var deck = Deck.new()
   for at, edit pontoon in deck.pontoons { pontoon.sink = 10.0 * F64(at + 1) }

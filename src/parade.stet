@@ -91,7 +91,7 @@ pub fn Parade.wet_boots_in(self, at: Size) -> Int {
   require at < @procession.units.size
   claim result == @boots_in_wet_ranks(at)
 
-  2 * Int(@procession.units[at].kind.abreast) * @wet_ranks[at].count(is_wet => is_wet)
+  @procession.units[at].kind.boots_in_rank() * @wet_ranks[at].count(is_wet => is_wet)
 }
 
 pub fn Parade.wet_boots(self) -> Int {

@@ -15,6 +15,8 @@ pub table Kind | title: Str | weight: Kilograms | length: Length | stamp: Kilogr
   dancers | "Dancers" | 700  | 9 * metre  | 650 | 4 | [1, 4, 7]
 }
 
+pub fn Kind.boots_in_rank(self) -> Int { 2 * Int(@abreast) }
+
 // Centimetres in one tick.
 pub type Pace = Int where 0 <= it <= metre
 

@@ -1,0 +1,94 @@
+// The bridge keeper, who tries a few plans on copies of the crossing, and calls the driest.
+import ./forecast { ticks_ahead }
+import ./parade { Parade, WetRanks }
+import ./units { Order, Unit, rank_count }
+
+// In centimetres. A boot that comes nearer the water than this has had a close shave.
+const safe_height = 2.0
+
+// `halt_from` has the place of the first unit that halts, where the leader's is 0.
+pub type Plan = all_march | all_break_step | halt_from(Size)
+
+pub fn Plan.order_for(self, at: Size) -> Order {
+  match self {
+    :all_march => :march
+    :all_break_step => :break_step
+    :halt_from(first) => if at >= first { :halt } else { :break_step }
+  }
+}
+
+// Gives each unit its part in the plan, as an ordinary order.
+pub fn Plan.give(self, edit parade: Parade) {
+  for at in 0..parade.procession.units.size { parade.command(at, @order_for(at)) }
+}
+
+// Returns the plans that are worth trying, with the one that wins a tie first. A float is only
+// halted to let those ahead of it get clear.
+fn plans(units: [Unit]) -> List<Plan> {
+  var plans: List<Plan> = [:all_march, :all_break_step]
+  for at in reverse 1..units.size {
+    if units[at].kind is :float and not units[at - 1].has_crossed() { plans.push(:halt_from(at)) }
+  }
+
+  plans
+}
+
+// What a plan would do to the boots that are still dry. Those that it wets are endangered too.
+data Risk { wetted: Int, endangered: Int }
+
+fn risk(plan: Plan, parade: Parade) -> Risk {
+  var future = parade, low_ranks = parade.wet_ranks
+  plan.give(edit future)
+  for _ in 0..ticks_ahead {
+    future.advance()
+    for at, unit in future.procession.units {
+      for rank in 0..rank_count {
+        if future.deck.height(unit.rank_column(rank)) < safe_height { low_ranks[at][rank] = true }
+      }
+    }
+  }
+
+  Risk {
+    wetted: future.wet_boots() - parade.wet_boots(),
+    endangered: boots_in(low_ranks, parade.procession.units) - parade.wet_boots(),
+  }
+}
+
+fn boots_in(ranks: [WetRanks], units: [Unit]) -> Int {
+  var total = 0
+  for at, unit in units {
+    total += unit.kind.boots_in_rank() * ranks[at].count(is_set => is_set)
+  }
+
+  total
+}
+
+fn Risk.is_less_than(self, other: Risk) -> Bool {
+  (@wetted, @endangered) < (other.wetted, other.endangered)
+}
+
+pub data Call { plan: Plan, wets_boots: Bool }
+
+pub fn call(parade: Parade) -> Call {
+  choices = plans(parade.procession.units)
+  var best = choices[0], least = risk(best, parade)
+  for plan in choices[1..] {
+    found = risk(plan, parade)
+    if found.is_less_than(least) { (best, least) = (plan, found) }
+  }
+
+  Call { plan: best, wets_boots: least.wetted > 0 }
+}
+
+// Units are numbered from 1, as they are on the screen.
+Call is Shown {
+  fn text(self) -> Text {
+    orders = match @plan {
+      :all_march => "All march."
+      :all_break_step => "All break step."
+      :halt_from(first) => "Halt {first + 1} and all behind. The rest break step."
+    }
+
+    if @wets_boots { "{orders} Some will get wet." } else { orders }
+  }
+}

@@ -1,0 +1,110 @@
+import ./programme { Event }
+
+fn watched(event: Event, seconds: Int) -> Parade {
+  var parade = Parade.new(event.lineup())
+  for _ in 0..20 * seconds { parade.advance() }
+  parade
+}
+
+fn called(event: Event, seconds: Int) -> Text { "{call(watched(event, seconds))}" }
+
+test called {
+  :fete, 0        => "All march."
+  :fete, 16       => "All march."
+  :fete, 17       => "All break step."
+  :fete, 18       => "Halt 3 and all behind. The rest break step."
+  :fete, 22       => "All break step."
+  :market_day, 26 => "Halt 3 and all behind. The rest break step. Some will get wet."
+  :market_day, 38 => "All break step."
+}
+
+test "each float has a plan, rearmost first, while a unit ahead of it hasn't crossed" {
+  // Unit 2 has crossed at 43 s, unit 4 at 55.5 s and unit 7 at 75 s.
+  (seconds, halts) = each((42, "8 6 5 3"), (43, "8 6 5"), (56, "8 6"), (74, "8"), (75, ""))
+  expected: List<Plan> = [:all_march, :all_break_step]
+  expect plans(watched(:carnival, seconds).procession.units)
+    == expected + halts.words().filter_map(number => number.to_int()).map(n => :halt_from(n - 1))
+}
+
+test "a float that leads has no plan" {
+  expect plans(Parade.new([:float, :band]).procession.units) == [:all_march, :all_break_step]
+}
+
+// Returns the dry boots that these orders wet in 9 seconds, and those that they bring within 2 cm.
+fn model_outcome(take parade: Parade, orders: [Order]) -> (Int, Int) {
+  was_wet = copy parade.wet_ranks
+  var boots = Map<(Int, Int), Int>(), lowest = Map<(Int, Int), F64>()
+  for at, order in orders { parade.command(at, order) }
+  for _ in 0..180 {
+    parade.advance()
+    for at, unit in parade.procession.units {
+      for rank in 0..3 {
+        if was_wet[at][rank] { continue }
+        boots[(at, rank)] = match unit.kind {
+          :band => 12
+          :float => 10
+          :dancers => 8
+        }
+
+        edit height = lowest.get_or_insert((at, rank), 1000.0)
+        height = min(height, parade.deck.height(unit.rank_column(rank)))
+      }
+    }
+  }
+
+  var wetted = 0, near = 0
+  for key, height in lowest {
+    if height < 0.0 { wetted += boots[key] }
+    if height < 2.0 { near += boots[key] }
+  }
+
+  (wetted, near)
+}
+
+// Works out the call again from the rules in NOTES.md, with its words and its orders.
+fn model_call(parade: Parade) -> (Text, List<Order>) {
+  units = parade.procession.units
+  var options: List<(Text, List<Order>)> = [
+    ("All march.", List.filled(units.size, Order.march)),
+    ("All break step.", List.filled(units.size, Order.break_step)),
+  ]
+
+  for at, unit in reverse units {
+    if unit.kind is :float and units[..at].any(ahead => ahead.rear() < 6000) {
+      orders = List.filled(at, Order.break_step) + List.filled(units.size - at, Order.halt)
+      options.push(("Halt {at + 1} and all behind. The rest break step.", orders))
+    }
+  }
+
+  outcomes = options.map(((_, orders)) => model_outcome(parade, orders))
+  (wetted, _, place) =
+    List.filled_by(options.size, at => (outcomes[at].0, outcomes[at].1, at)).sorted()[0]
+  (words, orders) = options[place]
+  (if wetted > 0 { "{words} Some will get wet." } else { words }, orders)
+}
+
+fn check_call(parade: Parade) {
+  made = call(parade)
+  orders = List.filled_by(parade.procession.units.size, at => made.plan.order_for(at))
+  expect ("{made}", orders) == model_call(parade)
+}
+
+test "the call agrees with a plain model all through a crossing" {
+  var parade = Parade.new(each(Event.all).lineup())
+  while not parade.procession.has_crossed() {
+    check_call(parade)
+    for _ in 0..20 { parade.advance() }
+  }
+}
+
+test "the call agrees with a plain model after any orders" (
+  event: Event,
+  orders: List<(u8, Order, u8)>,
+) {
+  var parade = watched(event, 20)
+  for (choice, order, ticks) in orders.first_items(6) {
+    parade.command(choice % event.lineup().size, order)
+    for _ in 0..ticks { parade.advance() }
+    check_call(parade)
+  }
+}
