@@ -1,6 +1,6 @@
-// What the player sees during a crossing: the marks so far, the scene, and a panel for each unit.
+// What the player sees during a crossing: the marks so far, the keeper's call, the scene, and a
+// panel for each unit.
 import extra/tui { Color, Frame, Style }
-import ./advice
 import ./footfalls
 import ./forecast
 import ./game { Game }
@@ -10,12 +10,18 @@ import ./picture { Ink }
 import ./scene
 import ./weight
 
+// There's no row to spare, so the call and the tags are laid over the top of the sky.
 const scene_row = 1
+const call_row = scene_row
+const tags_row = call_row + 1
 const loads_row = scene_row + scene.rows
 const ripple_row = loads_row + 1
 const panels_row = ripple_row + 1
 const panel_width = 10
 const gauge_width = 12
+
+// In centimetres a second. A ripple this strong is enough to dip a float's crew.
+const strong_ripple = 80.0
 
 const plain = Style {}
 const faint = Style { dim: true }
@@ -32,6 +38,7 @@ const highlight = Style {
 pub fn draw(edit frame: Frame, game: Game) {
   draw_heading(edit frame, game)
   scene.draw(game.parade, frame.columns).put(edit frame, scene_row)
+  if not game.is_over() { draw_call(edit frame, game) }
   draw_loads(edit frame, game.parade)
   draw_ripple(edit frame, game)
   for at, wet_in in forecast.seconds_until_wet(game.parade) {
@@ -51,6 +58,14 @@ fn draw_heading(edit frame: Frame, game: Game) {
   frame.append(boots, if card.wet_boots > 0 { wet } else { plain })
 }
 
+// The pointer makes the call stand out even on a terminal that has no bold or faint text.
+fn draw_call(edit frame: Frame, game: Game) {
+  is_wanted = game.call.plan.would_change(game.parade.procession.units)
+  frame.put(0, call_row, " ".repeat(frame.columns), plain)
+  (pointer, style) = if is_wanted { (">>", urgent) } else { ("  ", faint) }
+  frame.put(1, call_row, "{pointer} Keeper: {game.call}", style)
+}
+
 fn draw_loads(edit frame: Frame, parade: Parade) {
   left = scene.bridge_x(frame.columns)
   frame.put(left - 14, loads_row, "Load, tonnes", faint)
@@ -61,8 +76,8 @@ fn draw_loads(edit frame: Frame, parade: Parade) {
 }
 
 fn draw_ripple(edit frame: Frame, game: Game) {
-  // The gauge is half full when the ripple is worth a warning.
-  part = game.parade.deck.ripple / (2.0 * advice.strong_ripple)
+  // The gauge is half full when the ripple is strong.
+  part = game.parade.deck.ripple / (2.0 * strong_ripple)
   filled = (part * F64(gauge_width)).to_int_clamped(0, gauge_width)
   color: Color = if part < 0.5 { :green } else if part < 0.75 { :yellow } else { :red }
   frame.put(scene.bridge_x(frame.columns) - 14, ripple_row, "Ripple ", faint)
@@ -70,8 +85,8 @@ fn draw_ripple(edit frame: Frame, game: Game) {
   frame.append("·".repeat(gauge_width - filled) + "  ", faint)
   if game.is_paused {
     frame.append("Paused. You can still give orders.", Style { bold: true })
-  } else if not game.is_over() and advice.for_parade(game.parade) is some(warning) {
-    frame.append("{warning}", Style { color: :yellow })
+  } else if not game.is_over() and game.parade.deck.is_awash_anywhere() {
+    frame.append("The deck is under water!", Style { color: :yellow })
   }
 }
 
@@ -84,7 +99,7 @@ fn draw_tag(edit frame: Frame, game: Game, at: Size) {
   in_sky = Style { color: Ink.navy.color(), background: Ink.sky.color() }
   frame.put(
     middle - tag.size / 2,
-    scene_row,
+    tags_row,
     tag,
     if at == game.picked { highlight } else { in_sky },
   )

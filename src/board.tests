@@ -71,7 +71,7 @@ test "below the units' tags, the board shows the scene just as it's painted" {
     game.wait(13)
     var alone = Frame.new((columns, scene.rows))
     scene.draw(game.parade, columns).put(edit alone, 0)
-    expect drawn(game, columns).runs()[2..15] == alone.runs()[1..]
+    expect drawn(game, columns).runs()[3..15] == alone.runs()[2..]
   }
 }
 
@@ -180,15 +180,85 @@ test "a unit's wet boots stay in view beside its forecast" {
   expect forecasts(game)[2..5] == ["wet in 2s", "wet in 8s", "wet in 9s"]
 }
 
+// Returns the words of the call, and whether it stands out or is faint.
+fn shown_call(game: Game) -> (Text, Bool) {
+  run = drawn(game).runs()[call_row].first_where(run => run.text.contains("Keeper:"))
+    else panic("there's no call")
+  stands_out = run.text.contains(">>")
+  expect run.style.bold == stands_out and run.style.dim != stands_out
+  (run.text.replace("Keeper:", "").replace(">>", "").trim(), stands_out)
+}
+
+test "the call at the fête is faint until the keeper wants another order, at a whole second" {
+  var game = Game.new(:fete)
+  while game.parade.clock < 380 {
+    expect shown_call(game) == match game.parade.clock / 20 {
+      17 => ("All break step.", true)
+      18 => ("Halt 3 and all behind. The rest break step.", true)
+      else => ("All march.", false)
+    }
+
+    game.advance()
+  }
+}
+
+test "the call stays through a pause and any orders, and is faint just while they all match it" {
+  var game = Game.new(:fete)
+  game.wait(440)
+  game.toggle_pause()
+  for (at, order) in [(4, Order.break_step), (4, :march), (2, :halt)] {
+    game.pick(at)
+    game.command(order)
+    game.wait(20)
+    expect shown_call(game) == ("All break step.", true)
+  }
+
+  for at in 0..5 {
+    expect shown_call(game).1
+    game.pick(at)
+    game.command(:break_step)
+  }
+
+  expect shown_call(game) == ("All break step.", false)
+}
+
+test "the longest call fits, and hides neither the gauge nor a notice" {
+  var game = Game.new(:market_day)
+  game.wait(530)
+  longest = "Halt 3 and all behind. The rest break step. Some will get wet."
+  expect shown_call(game).0 == longest
+  expect text_at(drawn(game), 0, ripple_row, 80) == "Ripple ■■■■■■■■■■··  The deck is under water!"
+  game.toggle_pause()
+  expect shown_call(game).0 == longest
+  expect text_at(drawn(game), 0, ripple_row, 80)
+    == "Ripple ■■■■■■■■■■··  Paused. You can still give orders."
+}
+
+test "water on any part of the deck is warned of, and nothing else is" {
+  var game = Game.new(each(Event.all)), floods = 0
+  while not game.is_over() {
+    game.advance()
+    is_flooded =
+      List.filled_by(60, column => game.parade.deck.level(column)).any(level => level < 0)
+    var frame = Frame.new((80, 24))
+    draw_ripple(edit frame, game)
+    expect text_at(frame, 22, ripple_row, 58)
+      == if is_flooded { "The deck is under water!" } else { "" }
+    if is_flooded { floods += 1 }
+  }
+
+  expect floods > 0
+}
+
 test "each unit's tag is over its middle" {
   var game = Game.new(:fete)
   game.wait(360)
 
   // The band is from 21 m to 30 m along the bridge, which starts in column 15.
-  expect text_at(drawn(game), 15 + 21, scene_row, 9) == "1 march"
+  expect text_at(drawn(game), 15 + 21, tags_row, 9) == "1 march"
 }
 
-test "the gauge is green until it's half full, which is when the ripple is worth a warning" {
+test "the gauge is green until it's half full, which is when the ripple is strong" {
   var game = Game.new(:fete)
   for _ in 0..100 {
     game.wait(5)

@@ -106,6 +106,14 @@ pub fn Deck.height(self, column: Int) -> F64 { freeboard - @sink_at(column * met
 
 pub fn Deck.is_awash(self, column: Int) -> Bool { @level(column) < 0 }
 
+pub fn Deck.is_awash_anywhere(self) -> Bool {
+  for column in 0..column_count {
+    if @is_awash(column) { return true }
+  }
+
+  false
+}
+
 // Returns the speed of the fastest pontoon, in centimetres a second.
 pub fn Deck.top_speed(self) -> F64 {
   var fastest = 0.0

@@ -1,4 +1,7 @@
-// A parade as it's being played: which unit the player has picked, and whether time is running.
+// A parade as it's being played: which unit the player has picked, whether time is running, and
+// what the keeper has called.
+import ./deck { ticks_per_second }
+import ./keeper { Call }
 import ./parade { Parade }
 import ./procession { has_obeyed, is_delivered }
 import ./programme { Event }
@@ -10,6 +13,8 @@ pub type Game {
   pub readonly parade: Parade,
   pub readonly picked: Size = 0,
   pub readonly is_paused: Bool = false,
+  // This was made at the last whole second.
+  pub readonly call: Call,
 }
   claim @picked < @parade.procession.units.size
 
@@ -18,7 +23,10 @@ pub type Game {
     @picked == @parade.procession.units.size - 1
   }
 
-pub fn Game.new(event: Event) -> Game { Game { event, parade: Parade.new(event.lineup()) } }
+pub fn Game.new(event: Event) -> Game {
+  parade = Parade.new(event.lineup())
+  Game { event, call: keeper.call(parade), parade }
+}
 
 pub fn Game.is_over(self) -> Bool {
   // The crossing ends when the whole length of every unit is on the far bank, and no sooner.
@@ -68,6 +76,7 @@ pub fn Game.advance(edit self) {
 
   if @is_paused or @is_over() { return }
   @parade.advance()
+  if @parade.clock % ticks_per_second == 0 { @call = keeper.call(@parade) }
   units = @parade.procession.units
   if units[@picked].has_crossed() and @picked + 1 < units.size { @picked += 1 }
 }

@@ -22,6 +22,15 @@ pub fn Plan.give(self, edit parade: Parade) {
   for at in 0..parade.procession.units.size { parade.command(at, @order_for(at)) }
 }
 
+// Whether giving the plan would change any order. A unit that has crossed takes none.
+pub fn Plan.would_change(self, units: [Unit]) -> Bool {
+  for at, unit in units {
+    if not unit.has_crossed() and unit.order != @order_for(at) { return true }
+  }
+
+  false
+}
+
 // Returns the plans that are worth trying, with the one that wins a tie first. A float is only
 // halted to let those ahead of it get clear.
 fn plans(units: [Unit]) -> List<Plan> {

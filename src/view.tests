@@ -131,11 +131,13 @@ test "the board shows each pontoon's load, and who is held up" {
   expect screen.contains("Load, tonnes   0.5  0.7  0.0") and screen.contains("held up   leading")
 }
 
-test "the gauge fills as the ripple builds, with a warning" {
+test "the gauge fills as the ripple builds, and the keeper calls for breaking step" {
   var player = Player.at_the_fete()
   expect player.screen().contains("Ripple ············")
   player.wait(300)
-  expect player.screen().contains("Ripple ■■■■■■") and player.screen().contains("Break step")
+  expect player.screen().contains("Ripple ■■■■■■")
+  player.wait(40)
+  expect player.screen().contains("All break step.")
 }
 
 test "when the picked unit has crossed, the next is picked" {
@@ -160,6 +162,7 @@ test "the card sets the marks against the wet boots, and stays until r starts ag
     expect screen.contains(line)
   }
 
+  expect not screen.contains("Keeper") and not screen.contains("wet in")
   player.press("r")
   expect player.game().parade.clock == 0 and not player.screen().contains("CARD")
 }
