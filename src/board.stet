@@ -60,9 +60,8 @@ fn draw_heading(edit frame: Frame, game: Game) {
 
 // The pointer makes the call stand out even on a terminal that has no bold or faint text.
 fn draw_call(edit frame: Frame, game: Game) {
-  is_wanted = game.call.plan.would_change(game.parade.procession.units)
   frame.put(0, call_row, " ".repeat(frame.columns), plain)
-  (pointer, style) = if is_wanted { (">>", urgent) } else { ("  ", faint) }
+  (pointer, style) = if game.is_call_waiting() { (">>", urgent) } else { ("  ", faint) }
   frame.put(1, call_row, "{pointer} Keeper: {game.call}", style)
 }
 

@@ -173,6 +173,16 @@ test "during a pause, the forecast follows each order at once" {
   expect forecasts(game)[2] == "wet in 3s"
 }
 
+test "each of eight panels shows its own unit's forecast, all through a crossing" {
+  var game = Game.new(:carnival)
+  while not game.is_over() {
+    game.wait(13)
+    expect forecasts(game) == forecast.seconds_until_wet(game.parade).map(due => {
+      if due is some(seconds) { "wet in {seconds}s" } else { "" }
+    })
+  }
+}
+
 test "a unit's wet boots stay in view beside its forecast" {
   var game = Game.new(:market_day)
   game.wait(520)

@@ -12,7 +12,7 @@ const heavy = Style { ..paper, bold: true }
 
 pub fn draw(edit frame: Frame, game: Game) {
   card = game.parade.card()
-  lines = [
+  var lines: List<(Text, Style)> = [
     (centred("THE JUDGES' CARD"), heavy),
     (centred(game.event.title), paper),
     ("", paper),
@@ -24,6 +24,10 @@ pub fn draw(edit frame: Frame, game: Game) {
     (centred(verdict(card)), Style { ..heavy, color: Ink.red.color() }),
     (centred(remark(card)), paper),
   ]
+
+  if game.calls_taken > 0 {
+    lines.push((centred("Keeper's calls taken: {game.calls_taken}"), paper))
+  }
 
   left = (frame.columns - width - 2) / 2
   frame.put(left, top, "╔{"═".repeat(width)}╗", paper)

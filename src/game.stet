@@ -15,6 +15,7 @@ pub type Game {
   pub readonly is_paused: Bool = false,
   // This was made at the last whole second.
   pub readonly call: Call,
+  pub readonly calls_taken: Size = 0,
 }
   claim @picked < @parade.procession.units.size
 
@@ -54,6 +55,15 @@ pub fn Game.command(edit self, order: Order) {
   claim identical(self, Game { ..old self, parade: @parade }) and @parade.clock == old @parade.clock
 
   @parade.command(@picked, order)
+}
+
+// Whether taking the keeper's call would change any order.
+pub fn Game.is_call_waiting(self) -> Bool { @call.plan.would_change(@parade.procession.units) }
+
+pub fn Game.take_call(edit self) {
+  if not @is_call_waiting() { return }
+  @call.plan.give(edit @parade)
+  @calls_taken += 1
 }
 
 pub fn Game.toggle_pause(edit self) {

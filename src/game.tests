@@ -44,3 +44,77 @@ test "only a unit that can take orders is ever picked" {
   _ = game.watch_to_the_end()
   expect game.picked == 4
 }
+
+// Takes the call once a second, this many ticks after it's made.
+fn following_the_keeper(event: Event, delay: Int) -> Game {
+  var game = Game.new(event)
+  while not game.is_over() {
+    expect game.parade.clock < 20 * 180
+    if game.parade.clock % 20 == delay { game.take_call() }
+    game.advance()
+  }
+
+  game
+}
+
+// Returns the two marks, the wet boots, the score and the calls that were taken.
+fn figures(event: Event, delay: Int) -> [Int; 5] {
+  game = following_the_keeper(event, delay)
+  card = game.parade.card()
+  [card.tight_ranks, card.steady_marching, card.wet_boots, card.score(), game.calls_taken]
+}
+
+test figures {
+  :fete, 0       => [50, 28, 0, 78, 2]
+  :market_day, 0 => [45, 24, 0, 69, 10]
+  :carnival, 0   => [45, 20, 0, 65, 8]
+  :carnival, 19  => [43, 20, 0, 63, 10]
+}
+
+test "the keeper wins gold at the fête, and silver in the other parades" {
+  expect Event.all.map(event => following_the_keeper(event, 0).parade.card().prize())
+    == [:gold, :silver, :silver]
+}
+
+// An order can only be given between two ticks, so these are all the points that there are.
+test "taking the call at any fixed point in each second brings every parade over dry" {
+  set_time_limit(120s)
+  expect following_the_keeper(each(Event.all), each(0..20)).parade.wet_boots() == 0
+}
+
+test "at the fête, only two of the keeper's calls change anything" {
+  var game = Game.new(:fete), taken = List<Text>()
+  while not game.is_over() {
+    before = copy game.parade.procession.units
+    game.take_call()
+    if game.parade.procession.units != before { taken.push("{game.parade.clock / 20} {game.call}") }
+    for _ in 0..20 { game.advance() }
+  }
+
+  expect taken == ["17 All break step.", "42 All march."]
+}
+
+test "a crossing is the same with the keeper as it is with the same orders given one by one" (
+  event: Event,
+  steps: List<((u8, Order)?, u8)>,
+) {
+  var game = Game.new(event), alone = Parade.new(event.lineup())
+  unit_count = event.lineup().size
+  for (own_order, ticks) in steps.first_items(12) {
+    if own_order is some((choice, order)) {
+      game.pick(choice % unit_count)
+      game.command(order)
+      alone.command(game.picked, order)
+    } else {
+      game.take_call()
+      for at in reverse 0..unit_count { alone.command(at, game.call.plan.order_for(at)) }
+    }
+
+    for _ in 0..ticks {
+      game.advance()
+      if not alone.procession.has_crossed() { alone.advance() }
+    }
+
+    expect game.parade == alone
+  }
+}

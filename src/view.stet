@@ -72,6 +72,8 @@ fn handle_orders(edit game: Game) {
   for order in Order.all {
     if is_typed(key_for(order)) { game.command(order) }
   }
+
+  if is_typed('k') { game.take_call() }
 }
 
 fn draw(edit frame: Frame, app: App) {
@@ -87,7 +89,7 @@ fn draw(edit frame: Frame, app: App) {
     put_keys(edit frame, last_row, [("r", "try again"), ("Enter", "menu"), ("q", "quit")])
   } else {
     orders = Order.all.map(order => ("{key_for(order)}", "{order.title}"))
-    put_keys(edit frame, last_row - 1, orders)
+    put_keys(edit frame, last_row - 1, orders + [("k", "keeper's call")])
     put_keys(edit frame, last_row, [
       ("← → 1-{game.parade.procession.units.size}", "pick a unit"),
       ("Space", if game.is_paused { "go on" } else { "pause" }),

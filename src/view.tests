@@ -87,7 +87,7 @@ test "r doesn't restart a crossing that's under way" {
 }
 
 test "no letter, digit or sign does anything unless the screen offers it" {
-  (opening, ticks, offered) = each(("", 0, "q"), ("\r", 300, "mhbts 12345q"), ("\r", 1300, "rq"))
+  (opening, ticks, offered) = each(("", 0, "q"), ("\r", 300, "mhbtsk 12345q"), ("\r", 1300, "rq"))
   var player = Player.new()
   player.press(opening)
   for _ in 0..ticks { player.app.advance() }
@@ -165,6 +165,41 @@ test "the card sets the marks against the wet boots, and stays until r starts ag
   expect not screen.contains("Keeper") and not screen.contains("wet in")
   player.press("r")
   expect player.game().parade.clock == 0 and not player.screen().contains("CARD")
+}
+
+// Plays on to the card without drawing the frames between, and returns that screen.
+fn Player.watch_to_the_card(edit self) -> Text {
+  while not @game().is_over() { @app.advance() }
+  @screen()
+}
+
+test "k gives the call to every unit that hasn't crossed, and counts only if it changes an order" {
+  var player = Player.new()
+  player.press("{down}\r")
+  for _ in 0..760 { player.app.advance() }
+  player.press(" ")
+  expect player.screen().contains(">> Keeper: All break step.") and player.game().picked == 1
+  player.press(each("kk", "KK"))
+  expect player.orders() == [Order.march] + List.filled(5, Order.break_step)
+  expect player.game().picked == 1 and player.game().is_paused
+  expect player.screen().contains("   Keeper: All break step.")
+
+  player.press(" ")
+  expect player.watch_to_the_card().contains("Keeper's calls taken: 1 ")
+  player.press("r")
+  expect not player.watch_to_the_card().contains("Keeper")
+}
+
+test "with eight units, the keys are listed in full, and so is each panel's forecast" {
+  var player = Player.new()
+  player.press("{up}\r")
+  for _ in 0..900 { player.app.advance() }
+  screen = player.screen()
+  expect screen.lines()[21..].map(line => line.trim()) == [
+    "wet in 7s wet in 9s wet in 6s",
+    "m march   h hurry   b break step   t mark time   s halt   k keeper's call",
+    "← → 1-8 pick a unit   Space pause   Esc menu   q quit",
+  ]
 }
 
 test "the card doesn't come until the last unit has left the deck" {
