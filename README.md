@@ -18,11 +18,24 @@ It needs a window of 80 by 24, and looks best with 256 colours. A crossing takes
 | b | Break step. This lets the wave die, but is a little slower and earns 30%. |
 | t | Mark time. The unit stays where it is, and keeps stamping. |
 | s | Halt. The unit stands still, which the judges like least. |
+| k | Take the keeper's call. This gives an order to every unit that hasn't crossed. |
 | Space | Pause. You can still give orders. |
 | Esc, q | Go back to the menu, or quit. |
 
 There are 50 marks for tight ranks and 50 for steady marching. Gold takes 75, silver 60 and
 bronze 40. The floats' crews get wet first, and the bands and dancers make most of the wave.
+
+## The bridge keeper
+The keeper looks 9 seconds ahead. If a unit is going to get wet in that time with no further order,
+its panel says when, as in "wet in 4s". Pause and try an order, and the forecast changes at once.
+
+Every second, the keeper also calls the driest of a few plans, above the parade: "All march.", "All
+break step." or "Halt 4 and all behind. The rest break step." If even that one wets boots, the call
+adds "Some will get wet." It's bright and marked `>>` while taking it would change an order, and
+faint otherwise. Nothing happens unless you press k.
+
+Pressing k once a second from the start brings every parade over dry. The card says how many calls
+you took, and they cost no marks. But the keeper is cautious, and only wins gold at the Village Fête.
 
 ## What's proved
 - **No weight is lost at the joints.** When a unit is wholly on the bridge, the pontoons' shares add

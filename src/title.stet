@@ -11,9 +11,11 @@ const briefing = [
   "Weight sinks the pontoons, so keep the heavy floats apart. Marching in step",
   "builds a wave, so break step when it grows. But the judges want tight ranks",
   "and steady marching, and they take off a mark for every wet boot.",
+  "The bridge keeper looks 9 seconds ahead, says who will get wet, and calls",
+  "the driest plan every second. Press k to take the call, or try to beat it.",
 ]
 
-const briefing_row = scene.rows + 1
+const briefing_row = scene.rows
 const menu_row = briefing_row + briefing.size + 1
 
 pub fn draw(edit frame: Frame, app: App) {

@@ -229,6 +229,17 @@ test "the title screen starts any parade, and Esc goes back to it" {
   expect player.screen().contains("P A R A D E") and not player.screen().contains("Best")
 }
 
+test "the title screen explains the keeper in full, above all three parades and the keys" {
+  var player = Player.new()
+  lines = player.screen().lines().map(line => line.trim())
+  expect lines[17].starts_with("The bridge keeper looks 9 seconds ahead")
+    and lines[17].ends_with("calls")
+  expect lines[18].ends_with("Press k to take the call, or try to beat it.")
+  for at, name in ["Village Fête", "Market Day", "Grand Carnival", "↑ ↓ choose"] {
+    expect lines[20 + at].starts_with(name)
+  }
+}
+
 test "the title screen keeps the best score, and not the latest" {
   var player = Player.at_the_fete()
   player.press("1h2h3h4h5h")
