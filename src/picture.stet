@@ -8,7 +8,7 @@ pub table Ink | code: u8 | is_backdrop: Bool {
   cloud       | 153      | true
   shallows    | 31       | true
   water       | 25       | true
-  sunken      | 60       | true
+  sunken      | 60       | false
   foam        | 231      | false
   grass       | 70       | false
   earth       | 95       | false

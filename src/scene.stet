@@ -14,7 +14,9 @@ const height = 2 * rows
 const waterline = 20
 
 pub const span_columns = span_length / metre
-const tank_height = 8
+
+// The pixels from the roadway down to the bottom of its tank.
+const tank_depth = 7
 
 fn y_of(level: Level) -> Int {
   // The levels that wet a boot are the ones that are drawn under water, and all are in the picture.
@@ -43,7 +45,7 @@ pub fn draw(parade: Parade, width: Size) -> Picture {
 
   var picture = Picture.new(width, rows, :sky)
   draw_landscape(edit picture, parade.clock)
-  draw_tanks(edit picture, parade.deck)
+  for pontoon in 0..pontoon_count { draw_tank(edit picture, parade.deck, pontoon) }
   for at in 0..parade.procession.units.size { draw_unit(edit picture, parade, at) }
 
   // The deck comes last, so that nothing can hide where it is.
@@ -66,15 +68,21 @@ fn draw_landscape(edit picture: Picture, clock: Size) {
   }
 }
 
-fn draw_tanks(edit picture: Picture, deck: Deck) {
-  for pontoon in 0..pontoon_count {
-    middle = pontoon * span_columns + span_columns / 2
-    bottom = y_of(deck.level(middle)) + tank_height
-    for column in middle - 1..=middle + 1 {
-      x = bridge_x(picture.width) + column
-      for y in y_of(deck.level(column)) + 1..=bottom {
-        picture.paint(x, y, if y < waterline { :tank } else { :sunken })
-      }
+// A tank is a round drum, seen end on, with a post up to the roadway.
+fn draw_tank(edit picture: Picture, deck: Deck, pontoon: Int) {
+  first = pontoon * span_columns
+  road = y_of(deck.level(first + span_columns / 2))
+
+  // The river is drawn too shallow for the deck's whole swing. So the post gives, and the drum
+  // neither leaves the water nor reaches the bottom, where it would look like a pier.
+  bottom = (road + tank_depth).clamp(waterline + 1, height - 3)
+  top = bottom + 1 - sprites.tank.size
+  for across in 0..sprites.tank[0].size {
+    x = bridge_x(picture.width) + first + across
+    for y in y_of(deck.level(first + across)) + 1..=bottom {
+      // The sprite's top row is repeated for the length of the post.
+      ink = Outfit { costume: :tank }.ink(sprites.tank[max(y - top, 0)][across]) else continue
+      picture.paint(x, y, if y < waterline { ink } else { :sunken })
     }
   }
 }

@@ -38,7 +38,7 @@ fn check_planks(screen: [List<Color>], surface: Int) {
 // Finds the water and the deck by their colours alone, as a player does.
 fn check_boots(parade: Parade, was_wet: [parade.WetRanks], width: Size) {
   screen = colors_on_screen(parade, width)
-  surface = screen[bridge_x(width)].find(Ink.shallows.color()) else panic("there's no river")
+  surface = screen[bridge_x(width) + 59].find(Ink.shallows.color()) else panic("there's no river")
   check_planks(screen, surface)
   for at, unit in parade.procession.units {
     for rank in 0..rank_count {
@@ -92,15 +92,59 @@ test "the same holds under any orders" (event: Event, orders: List<(u8, Order, u
   }
 }
 
-test "each tank hangs from the roadway, and is dark where it's under water" {
-  var parade = Parade.new(Event.carnival.lineup())
-  for _ in 0..670 { parade.advance() }
-  screen = colors_on_screen(parade, 80)
-  for pontoon in 0..12 {
-    pixels = screen[bridge_x(80) + 5 * pontoon + 2]
-    road = pixels.find_where(is_road) else panic("the deck is hidden")
-    for y in road + 1..min(road + 9, 28) {
-      expect pixels[y] == (if y < 20 { Ink.tank } else { Ink.sunken }).color()
+test "an empty tank is a round drum on a post, with the waterline across it" {
+  screen = colors_on_screen(Parade.new([]), 80)
+  letters: List<(Ink, Text)> = [
+    (:planks, "="),
+    (:black, "|"),
+    (:tank, "O"),
+    (:white, "O"),
+    (:sunken, "o"),
+    (:sky, " "),
+  ]
+  pontoon = each(0..12)
+  seen = List.filled_by(9, down => {
+    screen[bridge_x(80) + 5 * pontoon..][..5]
+      .map(pixels => {
+        letters.first_where(((ink, _)) => ink.color() == pixels[14 + down])?.1 else "~"
+      })
+      .join("")
+  })
+
+  expect seen == [
+    "=====",
+    " ||  ",
+    " ||  ",
+    " OO  ",
+    "OOOO ",
+    "OOOO ",
+    "oooo~",
+    "~oo~~",
+    "~~~~~",
+  ]
+}
+
+test "each tank hangs from the roadway into the water, is dark there, and has water beneath it" {
+  var parade = Parade.new(each(Event.all).lineup())
+  while not parade.procession.has_crossed() {
+    for _ in 0..7 { parade.advance() }
+    screen = colors_on_screen(parade, 80)
+    for pontoon in 0..12 {
+      pixels = screen[bridge_x(80) + 5 * pontoon + 2]
+      road = pixels.find_where(is_road) else panic("the deck is hidden")
+      bottom = pixels.find_last_where(color => color == Ink.sunken.color()) else panic("no tank")
+      expect bottom == (road + 7).clamp(21, 25)
+      for y in road + 1..28 {
+        inks: List<Ink> = if y < 20 {
+          [:black, :tank]
+        } else if y <= bottom {
+          [:sunken]
+        } else {
+          [:water]
+        }
+
+        expect inks.any(ink => ink.color() == pixels[y])
+      }
     }
   }
 }
@@ -197,7 +241,7 @@ test "on every kind of terminal, the air seen under the deck is what it has left
     screen = slices_on_terminal(parade, palette)
     for column in 0..60 {
       // A tank, a wheel or a splash may be in the way.
-      is_clear = column % 5 is 0 | 4
+      is_clear = column % 5 == 4
         and parade.procession.units.all(unit => not unit.rear() - 200 < 100 * column <= unit.front)
       level = parade.deck.level(column)
       if not is_clear or level < 0 { continue }

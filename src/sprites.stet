@@ -98,3 +98,13 @@ const cake = [
 pub const cart_offset = 7
 
 pub fn cart(floats_ahead: Size) -> [Str; 9] { [swan, dragon, castle, cake][floats_ahead % 4] }
+
+// A pontoon's drum, below the foot of its post.
+pub const tank = [
+  ".kk.",
+  ".CC.",
+  "CwCC",
+  "CCCC",
+  "CCCC",
+  ".CC.",
+]
