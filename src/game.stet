@@ -25,6 +25,8 @@ pub type Game {
   }
 
 pub fn Game.new(event: Event) -> Game {
+  claim result.call == keeper.call(result.parade) and result.calls_taken == 0
+
   parade = Parade.new(event.lineup())
   Game { event, call: keeper.call(parade), parade }
 }
@@ -61,6 +63,14 @@ pub fn Game.command(edit self, order: Order) {
 pub fn Game.is_call_waiting(self) -> Bool { @call.plan.would_change(@parade.procession.units) }
 
 pub fn Game.take_call(edit self) {
+  claim @call.plan.is_given(old @parade, @parade)
+  claim identical(self, Game { ..old self, parade: @parade, calls_taken: @calls_taken })
+
+  // A press counts just if it changes an order.
+  claim @calls_taken
+    == old @calls_taken
+      + if @parade.procession.units == old @parade.procession.units { 0 } else { 1 }
+
   if not @is_call_waiting() { return }
   @call.plan.give(edit @parade)
   @calls_taken += 1
@@ -83,6 +93,20 @@ pub fn Game.advance(edit self) {
 
   // The pick never leaves a unit that can still take orders, so an order can't go astray.
   claim if not @parade.procession.units[old @picked].has_crossed() { @picked == old @picked }
+
+  // The keeper has no hand in a tick, and makes a new call only on a whole second.
+  claim if not (old @is_paused or (old self).is_over()) {
+    identical(@parade, (old @parade).advanced())
+  }
+
+  claim @call
+    == if @parade.clock != old @parade.clock and @parade.clock % 20 == 0 {
+      keeper.call(@parade)
+    } else {
+      old @call
+    }
+
+  claim @calls_taken == old @calls_taken
 
   if @is_paused or @is_over() { return }
   @parade.advance()

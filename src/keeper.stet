@@ -2,6 +2,7 @@
 import ./forecast { ticks_ahead }
 import ./parade { Parade, WetRanks }
 import ./units { Order, Unit, rank_count }
+import ./weight { bridge_length }
 
 // In centimetres. A boot that comes nearer the water than this has had a close shave.
 const safe_height = 2.0
@@ -17,13 +18,43 @@ pub fn Plan.order_for(self, at: Size) -> Order {
   }
 }
 
+// Whether each unit that hasn't crossed has been told what the plan's words say, and nothing else
+// has changed.
+pub spec fn Plan.is_given(self, before: Parade, after: Parade) -> Bool {
+  (units, now) = (before.procession.units, after.procession.units)
+  after.is_same_apart_from_units(before) and now.size == units.size and every at, unit in units {
+    now[at]
+      == if unit.front - unit.kind.length >= bridge_length {
+        unit
+      } else {
+        Unit {
+          ..unit,
+          order: match self {
+            :all_march => :march
+            :halt_from(first) if at >= first => :halt
+            else => :break_step
+          },
+        }
+      }
+  }
+}
+
 // Gives each unit its part in the plan, as an ordinary order.
 pub fn Plan.give(self, edit parade: Parade) {
+  claim @is_given(old parade, parade)
+
   for at in 0..parade.procession.units.size { parade.command(at, @order_for(at)) }
+}
+
+fn Plan.given(self, take parade: Parade) -> Parade {
+  @give(edit parade)
+  parade
 }
 
 // Whether giving the plan would change any order. A unit that has crossed takes none.
 pub fn Plan.would_change(self, units: [Unit]) -> Bool {
+  claim result == any at, unit in units { not unit.has_crossed() and unit.order != @order_for(at) }
+
   for at, unit in units {
     if not unit.has_crossed() and unit.order != @order_for(at) { return true }
   }
@@ -34,6 +65,12 @@ pub fn Plan.would_change(self, units: [Unit]) -> Bool {
 // Returns the plans that are worth trying, with the one that wins a tie first. A float is only
 // halted to let those ahead of it get clear.
 fn plans(units: [Unit]) -> List<Plan> {
+  claim result.size >= 2 and result[0] is :all_march and result[1] is :all_break_step
+  claim every at, unit in units {
+    result.has(:halt_from(at))
+      == (unit.kind is :float and at > 0 and not units[at - 1].has_crossed())
+  }
+
   var plans: List<Plan> = [:all_march, :all_break_step]
   for at in reverse 1..units.size {
     if units[at].kind is :float and not units[at - 1].has_crossed() { plans.push(:halt_from(at)) }
@@ -46,9 +83,12 @@ fn plans(units: [Unit]) -> List<Plan> {
 data Risk { wetted: Int, endangered: Int }
 
 fn risk(plan: Plan, parade: Parade) -> Risk {
-  var future = parade, low_ranks = parade.wet_ranks
-  plan.give(edit future)
-  for _ in 0..ticks_ahead {
+  claim result.wetted == plan.given(parade).after(180).wet_boots() - parade.wet_boots()
+
+  var future = plan.given(parade), low_ranks = parade.wet_ranks
+  for tick in 0..ticks_ahead {
+    invariant identical(future, plan.given(parade).after(tick))
+
     future.advance()
     for at, unit in future.procession.units {
       for rank in 0..rank_count {
@@ -72,21 +112,23 @@ fn boots_in(ranks: [WetRanks], units: [Unit]) -> Int {
   total
 }
 
-fn Risk.is_less_than(self, other: Risk) -> Bool {
-  (@wetted, @endangered) < (other.wetted, other.endangered)
-}
-
 pub data Call { plan: Plan, wets_boots: Bool }
 
 pub fn call(parade: Parade) -> Call {
-  choices = plans(parade.procession.units)
-  var best = choices[0], least = risk(best, parade)
-  for plan in choices[1..] {
-    found = risk(plan, parade)
-    if found.is_less_than(least) { (best, least) = (plan, found) }
+  // The call is one of the plans, and none of them is drier.
+  claim plans(parade.procession.units).has(result.plan)
+  claim every plan in plans(parade.procession.units) {
+    risk(result.plan, parade).wetted <= risk(plan, parade).wetted
   }
 
-  Call { plan: best, wets_boots: least.wetted > 0 }
+  claim result.wets_boots == (risk(result.plan, parade).wetted > 0)
+
+  choices = plans(parade.procession.units)
+  risks = choices.map(plan => risk(plan, parade))
+
+  // On a tie, this finds the earliest.
+  best = risks.find_min_by(found => (found.wetted, found.endangered)) else panic("there's no plan")
+  Call { plan: choices[best], wets_boots: risks[best].wetted > 0 }
 }
 
 // Units are numbered from 1, as they are on the screen.

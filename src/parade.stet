@@ -27,6 +27,11 @@ pub fn Parade.new(kinds: [Kind]) -> Parade {
   Parade { procession, deck: Deck.new(), wet_ranks }
 }
 
+// Whether the time, the deck, the boots and the marks are all the same.
+pub spec fn Parade.is_same_apart_from_units(self, other: Parade) -> Bool {
+  identical(self, Parade { ..other, procession: @procession })
+}
+
 pub fn Parade.command(edit self, at: Size, order: Order) {
   require at < @procession.units.size
   claim is_delivered(order, at, old @procession.units, @procession.units)
@@ -66,6 +71,17 @@ pub fn Parade.advance(edit self) {
   @deck.advance(footfalls.forces(@procession.units, @clock))
   for at, unit in @procession.units { @wet_ranks[at] = after_wading(@wet_ranks[at], unit, @deck) }
   @clock += 1
+}
+
+// Returns the parade as `advance` would leave it, since a claim can't call a method that edits.
+pub fn Parade.advanced(take self) -> Parade {
+  @advance()
+  self
+}
+
+// The parade as it will be after this many ticks with no orders.
+pub spec fn Parade.after(self, ticks: Int) -> Parade {
+  if ticks <= 0 { self } else { @after(ticks - 1).advanced() }
 }
 
 fn after_wading(take ranks: WetRanks, unit: Unit, deck: Deck) -> WetRanks {
