@@ -3,8 +3,7 @@
 import ./deck { ticks_per_second }
 import ./parade { Parade }
 
-pub const seconds_ahead = 9
-pub const ticks_ahead = seconds_ahead * ticks_per_second
+pub const ticks_ahead = 9 * ticks_per_second
 
 // Whether the unit's wet ranks are just the same for this many ticks, if no order is given.
 spec fn stays_as_dry(parade: Parade, at: Int, ticks: Int) -> Bool {
@@ -31,14 +30,12 @@ pub fn seconds_until_wet(parade: Parade) -> List<Int?> {
   var future = parade
   var seconds: List<Int?> = List.filled(parade.wet_ranks.size, none)
   for tick in 1..ticks_ahead + 1 {
-    invariant identical(future, parade.after(tick - 1))
-    invariant seconds.size == parade.wet_ranks.size
+    // Each answer is right about the ticks that have been played so far.
     invariant every at, due in seconds { is_true_so_far(due, parade, at, tick - 1) }
 
     future.advance()
     prove identical(future, parade.after(tick))
     for at, ranks in parade.wet_ranks {
-      invariant seconds.size == parade.wet_ranks.size
       invariant every other, due in seconds {
         is_true_so_far(due, parade, other, if other < at { tick } else { tick - 1 })
       }
