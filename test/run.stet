@@ -34,6 +34,8 @@ fn main() {
   wait_for(terminal, edit screen, "1 march")
   terminal.add("h".bytes)
   wait_for(terminal, edit screen, "1 hurry")
+  terminal.add("k".bytes)
+  wait_for(terminal, edit screen, "1 march")
 
   // The real clock brings the band onto the first pontoon.
   wait_for(terminal, edit screen, "Load, tonnes   0.7")
