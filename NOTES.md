@@ -44,6 +44,8 @@ None.
 - A whole rank gets wet together: 12 boots in a band, 10 in a float's crew and 8 among dancers.
 - The score can be below 0.
 - The two end pontoons are four times as buoyant as the rest, so the deck meets the banks gently.
+- A tank is drawn in the water with water beneath it, however far the deck swings. Its post gets
+  longer or shorter to allow that, and a deck that's very deep hides it.
 - Nothing is random, so the same orders at the same moments give the same card.
 - The game waits while the window is smaller than 80 by 24.
 - Best scores last until the program ends. Nothing is saved.
@@ -58,6 +60,7 @@ All times are the crossing's own, which stops during a pause.
 - The call is the plan that wets the fewest dry boots. On a tie, it's the one that brings the fewest
   dry boots to less than 2 cm above the water, or lower, by the deck's exact height in their column.
   On a further tie, it's the earliest. If it wets any boots, it adds "Some will get wet."
+- Only the 9 seconds to come count toward a plan, and not where a boot is as the call is made.
 - The call stays until the next whole second, whatever orders are given. It stands out while taking
   it would change an order, and is faint otherwise.
 - k gives the call that's showing to every unit that hasn't crossed, even during a pause, and changes

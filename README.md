@@ -45,9 +45,9 @@ you took, and they cost no marks. But the keeper is cautious, and only wins gold
   averages nothing, and how the deck moves under it all, are only tested.
 - **Units never pass each other,** or come within a metre. Each moves at the pace of its order
   unless it's right behind another, and one that halts or marks time stays where it is. An order
-  changes only the picked unit, and stands until the next order or until that unit has crossed. Then
-  it marches on. Picking and pausing change nothing else, and the pick only moves by itself once its
-  unit has crossed. Which key does what is only tested.
+  of your own changes only the picked unit. Any order stands until the next or until that unit has
+  crossed, and then it marches on. Picking and pausing change nothing else, and the pick only moves
+  by itself once its unit has crossed. Which key does what is only tested.
 - **A rank's boots get wet exactly when the deck's level in their column is below the waterline,**
   and they stay wet. That column is at least partly beneath the unit, and no bank is ever under
   water. The picture has the roadway at that same level in every column, and in wet planks just
@@ -61,6 +61,15 @@ you took, and they cost no marks. But the keeper is cautious, and only wins gold
   marks less the wet boots, and the prize follows the score. Printing those figures is only tested.
 - **A crossing is over exactly when the whole of every unit is on the far bank.** Nothing moves
   after that, or during a pause. That the card is shown then is only tested.
+- **The forecast comes true.** With no further order, a unit's next rank gets wet in just the second
+  that's forecast, and a unit with no forecast gets no wetter for 9 seconds. Putting that in its
+  panel is only tested.
+- **The keeper's call is the driest of the plans** over the next 9 seconds, and is marked as wetting
+  boots exactly when it would. It's made at the start and at each whole second, and nothing else
+  changes it. How ties are broken, and the call's words, are only tested.
+- **Looking ahead changes nothing.** A tick plays just as it would with no keeper. Taking the call
+  gives its orders to every unit that hasn't crossed, and is counted exactly when that changes an
+  order. It leaves the time, the deck, the boots, the marks, the pick and the pause as they were.
 
 Apart from working out the card, which is proved not to panic, these are about calls that return.
 
@@ -71,8 +80,12 @@ Apart from working out the card, which is proved not to panic, these are about c
   against them. The load that's shown under each tank is read back too, through whole crossings.
 - The water is seen to begin at the waterline with full colour, 256 colours, 16 or none.
 - Each parade can be won dry for gold, and watching it or giving everyone one order doesn't do that.
-- The best scores, the panels, the warnings, the keys, any size of window, and putting the terminal
-  back.
+- Taking the call once a second brings each parade over dry. All 20 points in the second at which an
+  order can take effect are tried.
+- The keeper's calls, ties included, agree with a plain model, through whole crossings and after
+  random orders.
+- The best scores, the panels, the notices, how the call and the tanks look, the count of calls on
+  the card, the keys, any size of window, and putting the terminal back.
 
 ## What's checked as the game runs
 Outside the card, an index or a sum that the compiler couldn't show to be safe is checked where it's
