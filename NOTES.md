@@ -1,7 +1,9 @@
 # Notes
 
 ## Open questions about the spec
-None.
+- Is it all right that the swell lies flat beside a deck that's just at the waterline? A full crest
+  there would show a dry deck under water, and a full trough a wet deck above it. That breaks rule
+  3, and the swell mustn't change who gets wet, so the swell gives way.
 
 ## Rules that must always hold
 1. All of a unit's weight is carried by what's beneath it. None is lost at a joint, and none lands
@@ -49,6 +51,21 @@ None.
 - Nothing is random, so the same orders at the same moments give the same card.
 - The game waits while the window is smaller than 80 by 24.
 - Best scores last until the program ends. Nothing is saved.
+- A float's crew wear mustard trousers, which stand out from their boots and the sky.
+
+### The swell
+- A crest is half a row above the still waterline, and a trough half a row below it. At the start,
+  from the bridge's near end, there are three columns each of crest, flat, trough and flat, and that
+  repeats to the far bank. It never shows on a bank, and the window's size makes no difference.
+- It moves a column toward the near bank at each half second of the crossing's own time, so it
+  stands still during a pause and behind the card. The title screen's keeps time with its parade.
+- A column of crest lies flat while the deck in it, or in the next column on either side, is in the
+  half row just above the still waterline. So does one of trough, for the half row just below.
+- A tank is dark from the surface down, column by column.
+- With no colour, the surface is a thin line between the tanks, and the tanks don't show it. Anything
+  else in the line's cell hides it, as a deck that's resting on a crest does.
+- It's only for looks. It moves neither the deck nor the tanks, and the wet boots, the ripple gauge,
+  the keeper and the card all ignore it.
 
 ### The bridge keeper
 All times are the crossing's own, which stops during a pause.
