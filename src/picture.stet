@@ -22,6 +22,7 @@ pub table Ink | code: u8 | is_backdrop: Bool {
   skin        | 216      | false
   brown       | 94       | false
   gold        | 220      | false
+  mustard     | 178      | false
   red         | 160      | false
   navy        | 19       | false
   green       | 28       | false

@@ -279,3 +279,27 @@ test "the ranks are evenly spaced, except that a float's crew walk ahead of its 
 
   expect seen == expected
 }
+
+test "a float's crew have trousers that stand out from their boots and the sky, wet or dry" {
+  // At 14 s the float is on the near bank, and at 42 s all of its crew are wet.
+  (ticks, wet_boots) = each((280, 0), (840, 30))
+  palette = each(palettes[..3])
+  var parade = Parade.new(Event.fete.lineup())
+  for _ in 0..ticks { parade.advance() }
+  expect parade.wet_boots_in(2) == wet_boots
+
+  // This is long enough to see each knee up and down.
+  for _ in 0..20 {
+    screen = slices_on_terminal(parade, palette)
+    for rank in 0..rank_count {
+      column = parade.procession.units[2].rank_column(rank)
+      slices = screen[bridge_x(80) + column]
+      boots = slices_per_pixel * (y_of(parade.deck.level(column)) - 1)
+      trousers = slices[boots - slices_per_pixel]
+      expect trousers != slices[boots] and trousers != slices[0]
+      if palette is not :ansi16 { expect trousers == Ink.mustard.color() }
+    }
+
+    parade.advance()
+  }
+}

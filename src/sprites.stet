@@ -16,6 +16,7 @@ pub fn Outfit.ink(self, letter: u8) -> Ink? {
     'f' => :skin
     'h' => :brown
     'y' => :gold
+    'm' => :mustard
     'r' => :red
     'n' => :navy
     'g' => :green
@@ -42,8 +43,8 @@ pub table person(kind: Kind, is_knee_up: Bool) -> [Str; 7] {
   :band    | true  => [".k.", ".ky", ".f.", "CC.", "CC.", ".nn", ".B."]
   :dancers | false => ["...", ".h.", ".f.", ".Cy", ".C.", "CC.", ".B."]
   :dancers | true  => ["y..", "fh.", ".f.", ".C.", ".CC", ".f.", ".B."]
-  :float   | false => ["...", ".h.", ".f.", ".C.", ".C.", ".k.", ".B."]
-  :float   | true  => ["...", ".h.", ".f.", ".C.", ".C.", ".kk", ".B."]
+  :float   | false => ["...", ".h.", ".f.", ".C.", ".C.", ".m.", ".B."]
+  :float   | true  => ["...", ".h.", ".f.", ".C.", ".C.", ".mm", ".B."]
 }
 
 const swan = [
