@@ -2,10 +2,12 @@
 import extra/tui { Color, Frame, Style }
 
 // `code` is one of the terminal's 256 colours. A backdrop is drawn as a cell's background, so that
-// everything else still has a shape on a terminal with no colour.
+// everything else still has a shape on a terminal with no colour. `surface` is the top pixel of the
+// shallows.
 pub table Ink | code: u8 | is_backdrop: Bool {
   sky         | 117      | true
   cloud       | 153      | true
+  surface     | 31       | true
   shallows    | 31       | true
   water       | 25       | true
   sunken      | 60       | false
@@ -58,9 +60,9 @@ pub fn Picture.paint_down(edit self, x: Int, top: Int, end: Int, ink: Ink) {
 }
 
 fn cell(upper: Ink, lower: Ink) -> (Str, Style) {
-  if upper.is_backdrop and lower.is_backdrop {
+  if upper.is_backdrop and lower.is_backdrop and lower is not :surface {
     // The line is at the very top of its cell, so that even without colour a wet deck is below it.
-    return (if upper is :shallows { "▔" } else { " " }, backdrop_style(upper))
+    return (if upper is :surface { "▔" } else { " " }, backdrop_style(upper))
   }
 
   if upper == lower {
@@ -91,7 +93,7 @@ test "without colour, shapes stand out from the sky and the waterline is marked"
   picture.paint(0, 0, :red)
   picture.paint(1, 1, :red)
   picture.paint_down(2, -5, 9, :tank)
-  picture.paint(3, 2, :shallows)
+  picture.paint(3, 2, :surface)
   picture.paint(4, 0, :red)
   picture.put(edit frame, 0)
   expect frame.text().lines() == ["▀▄█", "  █▔"]

@@ -4,13 +4,14 @@ import ./footfalls
 import ./parade { Parade }
 import ./picture { Ink, Picture }
 import ./sprites { Outfit }
+import ./swell
 import ./units { rank_count }
 import ./weight { metre, pontoon_count, span_length }
 
 pub const rows = 14
 const height = 2 * rows
 
-// The first row of pixels that's under water. It's even, so the waterline runs between two cells.
+// The first row of pixels under still water. It's even, so the waterline runs between two cells.
 const waterline = 20
 
 pub const span_columns = span_length / metre
@@ -24,6 +25,11 @@ fn y_of(level: Level) -> Int {
   claim 0 <= result < height
 
   waterline - 1 - level
+}
+
+// Returns the first row of pixels that's under water in this column, with the swell.
+fn surface_y(parade: Parade, column: Int) -> Int {
+  waterline - swell.rise(parade.deck, parade.clock, column)
 }
 
 // Returns where the bridge starts on a screen of this width. The near bank gets a little more room,
@@ -44,8 +50,8 @@ pub fn draw(parade: Parade, width: Size) -> Picture {
   }
 
   var picture = Picture.new(width, rows, :sky)
-  draw_landscape(edit picture, parade.clock)
-  for pontoon in 0..pontoon_count { draw_tank(edit picture, parade.deck, pontoon) }
+  draw_landscape(edit picture, parade)
+  for pontoon in 0..pontoon_count { draw_tank(edit picture, parade, pontoon) }
   for at in 0..parade.procession.units.size { draw_unit(edit picture, parade, at) }
 
   // The deck comes last, so that nothing can hide where it is.
@@ -53,13 +59,15 @@ pub fn draw(parade: Parade, width: Size) -> Picture {
   picture
 }
 
-fn draw_landscape(edit picture: Picture, clock: Size) {
+fn draw_landscape(edit picture: Picture, parade: Parade) {
   road = y_of(deck.bank_level)
   for x in 0..picture.width {
     column = x - bridge_x(picture.width)
-    if (x + clock / 40) % 37 < 9 { picture.paint_down(x, 4, 6, :cloud) }
-    if 2 < (x + clock / 40) % 37 < 7 { picture.paint_down(x, 2, 4, :cloud) }
-    picture.paint_down(x, waterline, waterline + 2, :shallows)
+    if (x + parade.clock / 40) % 37 < 9 { picture.paint_down(x, 4, 6, :cloud) }
+    if 2 < (x + parade.clock / 40) % 37 < 7 { picture.paint_down(x, 2, 4, :cloud) }
+    surface = surface_y(parade, column)
+    picture.paint(x, surface, :surface)
+    picture.paint_down(x, surface + 1, waterline + 2, :shallows)
     picture.paint_down(x, waterline + 2, height, :water)
     if not 0 <= column < column_count {
       picture.paint(x, road, :grass)
@@ -69,9 +77,9 @@ fn draw_landscape(edit picture: Picture, clock: Size) {
 }
 
 // A tank is a round drum, seen end on, with a post up to the roadway.
-fn draw_tank(edit picture: Picture, deck: Deck, pontoon: Int) {
+fn draw_tank(edit picture: Picture, parade: Parade, pontoon: Int) {
   first = pontoon * span_columns
-  road = y_of(deck.level(first + span_columns / 2))
+  road = y_of(parade.deck.level(first + span_columns / 2))
 
   // The river is drawn too shallow for the deck's whole swing. So the post gives, and the drum
   // neither leaves the water nor reaches the bottom, where it would look like a pier.
@@ -79,10 +87,11 @@ fn draw_tank(edit picture: Picture, deck: Deck, pontoon: Int) {
   top = bottom + 1 - sprites.tank.size
   for across in 0..sprites.tank[0].size {
     x = bridge_x(picture.width) + first + across
-    for y in y_of(deck.level(first + across)) + 1..=bottom {
+    surface = surface_y(parade, first + across)
+    for y in y_of(parade.deck.level(first + across)) + 1..=bottom {
       // The sprite's top row is repeated for the length of the post.
       ink = Outfit { costume: :tank }.ink(sprites.tank[max(y - top, 0)][across]) else continue
-      picture.paint(x, y, if y < waterline { ink } else { :sunken })
+      picture.paint(x, y, if y < surface { ink } else { :sunken })
     }
   }
 }

@@ -26,19 +26,43 @@ fn is_road(color: Color) -> Bool {
   color == Ink.planks.color() or color == Ink.wet_planks.color()
 }
 
-// Expects one pixel of roadway in each column, which looks wet just if it's under the surface.
+fn is_under_water(color: Color) -> Bool {
+  [Ink.shallows, Ink.water, Ink.sunken].any(ink => ink.color() == color)
+}
+
+// Works out the swell's height in a column of the bridge, in pixels, from the words of NOTES.md.
+fn expected_rise(parade: Parade, column: Int) -> Int {
+  levels = [column - 1, column, column + 1].map(near => parade.deck.level(near))
+  match (column + parade.clock / 10) % 12 {
+    0..=2 if not levels.has(0) => 1
+    6..=8 if not levels.has(-1) => -1
+    else => 0
+  }
+}
+
+// Expects one pixel of roadway in each column, which looks wet just if it's under the still
+// surface. The swell mustn't say otherwise, in that column or the next on either side.
 fn check_planks(screen: [List<Color>], surface: Int) {
-  for pixels in screen[bridge_x(screen.size)..][..60] {
+  for x in bridge_x(screen.size)..bridge_x(screen.size) + 60 {
+    pixels = screen[x]
     road = pixels.find_where(is_road) else panic("the deck is hidden")
     expect pixels.count(is_road) == 1
     expect (pixels[road] == Ink.wet_planks.color()) == (road >= surface)
+    for beside in screen[x - 1..x + 2] {
+      if road >= surface {
+        expect not beside[road..].has(Ink.sky.color())
+      } else {
+        expect not beside[road - 1..road + 1].any(is_under_water)
+      }
+    }
   }
 }
 
 // Finds the water and the deck by their colours alone, as a player does.
 fn check_boots(parade: Parade, was_wet: [parade.WetRanks], width: Size) {
   screen = colors_on_screen(parade, width)
-  surface = screen[bridge_x(width) + 59].find(Ink.shallows.color()) else panic("there's no river")
+  seen = screen[bridge_x(width) + 59].find(Ink.shallows.color()) else panic("there's no river")
+  surface = seen + expected_rise(parade, 59)
   check_planks(screen, surface)
   for at, unit in parade.procession.units {
     for rank in 0..rank_count {
@@ -92,7 +116,7 @@ test "the same holds under any orders" (event: Event, orders: List<(u8, Order, u
   }
 }
 
-test "an empty tank is a round drum on a post, with the waterline across it" {
+test "an empty tank is a round drum on a post, and is dark from the swell's surface down" {
   screen = colors_on_screen(Parade.new([]), 80)
   letters: List<(Ink, Text)> = [
     (:planks, "="),
@@ -102,9 +126,8 @@ test "an empty tank is a round drum on a post, with the waterline across it" {
     (:sunken, "o"),
     (:sky, " "),
   ]
-  pontoon = each(0..12)
   seen = List.filled_by(9, down => {
-    screen[bridge_x(80) + 5 * pontoon..][..5]
+    screen[bridge_x(80)..][..60]
       .map(pixels => {
         letters.first_where(((ink, _)) => ink.color() == pixels[14 + down])?.1 else "~"
       })
@@ -112,15 +135,15 @@ test "an empty tank is a round drum on a post, with the waterline across it" {
   })
 
   expect seen == [
-    "=====",
-    " ||  ",
-    " ||  ",
-    " OO  ",
-    "OOOO ",
-    "OOOO ",
-    "oooo~",
-    "~oo~~",
-    "~~~~~",
+    "============================================================",
+    " ||   ||   ||   ||   ||   ||   ||   ||   ||   ||   ||   ||  ",
+    " ||   ||   ||   ||   ||   ||   ||   ||   ||   ||   ||   ||  ",
+    " OO   OO   OO   OO   OO   OO   OO   OO   OO   OO   OO   OO  ",
+    "OOOO OOOO OOOO OOOO OOOO OOOO OOOO OOOO OOOO OOOO OOOO OOOO ",
+    "oooO OOOO OOoo~OOOO OOOO~ooOO OOOO Oooo OOOO OOOo~oOOO OOOO ",
+    "oooo~oOOO~oooo~oooO Oooo~oooo~OOOo~oooo~ooOO oooo~oooo OOoo~",
+    "~oo~~~oo~~~oo~~~oo~~~oo~~~oo~~~oo~~~oo~~~oo~~~oo~~~oo~~~oo~~",
+    "~~~~~~~~~~~~~~~~~~~~~~~~~~~~~~~~~~~~~~~~~~~~~~~~~~~~~~~~~~~~",
   ]
 }
 
@@ -135,7 +158,7 @@ test "each tank hangs from the roadway into the water, is dark there, and has wa
       bottom = pixels.find_last_where(color => color == Ink.sunken.color()) else panic("no tank")
       expect bottom == (road + 7).clamp(21, 25)
       for y in road + 1..28 {
-        inks: List<Ink> = if y < 20 {
+        inks: List<Ink> = if y < 20 - expected_rise(parade, 5 * pontoon + 2) {
           [:black, :tank]
         } else if y <= bottom {
           [:sunken]
@@ -228,13 +251,14 @@ test "with 16 colours or none, the deck looks under water when it wets the first
   while parade.wet_boots() == 0 { parade.advance() }
   screen = slices_on_terminal(parade, each(ColorSupport.no_color, ColorSupport.ansi16))
   surface = end_of_air(screen[bridge_x(80) + 59], y_of(parade.deck.level(59)) + 1)
+    + slices_per_pixel * expected_rise(parade, 59)
   lowest = List.filled_by(60, column => y_of(parade.deck.level(column))).max() else panic("no deck")
   expect slices_per_pixel * lowest >= surface
 }
 
 const palettes: [ColorSupport; 4] = [:true_color, :ansi256, :ansi16, :no_color]
 
-test "on every kind of terminal, the air seen under the deck is what it has left before it's wet" {
+test "on every kind of terminal, the air seen under the deck is its height less the swell's" {
   var parade = Parade.new(each(Event.all).lineup())
   palette = each(palettes)
   while not parade.procession.has_crossed() {
@@ -246,7 +270,8 @@ test "on every kind of terminal, the air seen under the deck is what it has left
       level = parade.deck.level(column)
       if not is_clear or level < 0 { continue }
       below = y_of(level) + 1
-      expect end_of_air(screen[bridge_x(80) + column], below) == slices_per_pixel * (below + level)
+      (slices, rise) = (screen[bridge_x(80) + column], expected_rise(parade, column))
+      expect end_of_air(slices, below) == slices_per_pixel * (below + level - rise)
     }
 
     for _ in 0..37 { parade.advance() }
@@ -301,5 +326,46 @@ test "a float's crew have trousers that stand out from their boots and the sky, 
     }
 
     parade.advance()
+  }
+}
+
+test "the swell never shows on a bank" {
+  width = each(80, 133)
+  var parade = Parade.new([])
+  bank = [Ink.sky.color(), Ink.grass.color()] + List.filled(13, Ink.earth.color())
+  for _ in 0..12 {
+    screen = colors_on_screen(parade, width)
+    for x, pixels in screen {
+      if not 0 <= x - bridge_x(width) < 60 { expect pixels[13..] == bank }
+    }
+
+    for _ in 0..10 { parade.advance() }
+  }
+}
+
+test "on every kind of terminal, a crest is half a row above still water, and a trough below" {
+  screen = slices_on_terminal(Parade.new(Event.fete.lineup()), each(palettes))
+
+  // These columns are between tanks, and are counted from 1.
+  surfaces = [15, 10, 20].map(column => end_of_air(screen[bridge_x(80) + column - 1], 15))
+  expect surfaces == [76, 80, 84]
+}
+
+test "with 16 colours too, the water and the tanks' dark parts follow the swell in every column" {
+  palette = each(palettes[..3])
+  var parade = Parade.new([])
+
+  // At the start, the first tank is in a crest, and there's open water beyond it.
+  first = slices_on_terminal(parade, palette)
+  (dark, water) = (first[bridge_x(80) + 1][83], first[bridge_x(80) + 4][83])
+  for _ in 0..12 {
+    for column, slices in slices_on_terminal(parade, palette)[bridge_x(80)..][..60] {
+      // A pixel is read by its last slice, which is clear of the line on still water.
+      surface =
+        slices.chunks(slices_per_pixel).list().find_where(pixel => [dark, water].has(pixel[3]))
+      expect surface == 20 - expected_rise(parade, column)
+    }
+
+    for _ in 0..10 { parade.advance() }
   }
 }

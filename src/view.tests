@@ -1,3 +1,7 @@
+import extra/tui { Color }
+import ./picture { Ink }
+import ./scene
+
 const up = "\x1b[A"
 const down = "\x1b[B"
 const escape = "\x1b"
@@ -260,6 +264,102 @@ test "the title screen's parade comes round again" {
   var app = App.new()
   for _ in 0..2000 { app.advance() }
   expect app.demo.clock < 1000
+}
+
+// Reads the river back from the screen's colours, for the bridge's 60 columns. A crest is ^, a
+// trough is v and still water is -.
+fn Player.river(edit self) -> Text {
+  frame = @frame()
+  scene_row = (frame.rows - min_rows) / 2 + if @app.game is none { 0 } else { 1 }
+  above = pixels_in(frame.runs()[scene_row + 9], '▄')
+  below = pixels_in(frame.runs()[scene_row + 10], '▀')
+  water = [Ink.shallows.color(), Ink.sunken.color()]
+  var river = ""
+  for x in scene.bridge_x(frame.columns)..scene.bridge_x(frame.columns) + 60 {
+    river.add(if water.has(above[x]) { "^" } else if water.has(below[x]) { "-" } else { "v" })
+  }
+
+  river
+}
+
+// Returns the colour of this half of each cell in a row.
+fn pixels_in(runs: [tui.Run], half: Char) -> List<Color> {
+  runs.flat_map(run => run.text.char_list().map(glyph => {
+    if glyph == half or glyph == '█' { run.style.color } else { run.style.background }
+  }))
+}
+
+const river_at_start = "^^^---vvv---^^^---vvv---^^^---vvv---^^^---vvv---^^^---vvv---"
+const river_at_500ms = "^^---vvv---^^^---vvv---^^^---vvv---^^^---vvv---^^^---vvv---^"
+const river_at_3s = "vvv---^^^---vvv---^^^---vvv---^^^---vvv---^^^---vvv---^^^---"
+
+test "the swell moves a column toward the near bank at half a second, in a window of any size" {
+  var player = Player.new(each((80, 24), (133, 40)))
+  player.press("\r")
+  for _ in 0..10 {
+    expect player.river() == river_at_start
+    player.wait(1)
+  }
+
+  expect player.river() == river_at_500ms
+}
+
+test "the swell stands still during a pause, and starts afresh with each crossing" {
+  var player = Player.new()
+  player.press("{down}\r")
+  player.wait(60)
+  player.press(" ")
+  expect player.river() == river_at_3s
+  paused = player.frame().runs()
+  for _ in 0..200 {
+    player.wait(1)
+    expect player.frame().runs() == paused
+  }
+
+  player.press(escape)
+  player.press("\r")
+  expect player.river() == river_at_start
+}
+
+test "the swell stands still behind the card" {
+  var player = Player.at_the_fete()
+  _ = player.watch_to_the_card()
+  for _ in 0..30 {
+    // The crossing ends at 61 s, and the card hides the first 50 columns.
+    expect player.river()[50..] == "--vvv---^^"
+    player.wait(1)
+  }
+}
+
+test "the swell rolls on under a halted parade, and moves neither the deck nor the gauge" {
+  var player = Player.new()
+  player.press("{up}\r1s2s3s4s5s6s7s8s")
+  bridge = player.bridge()
+  for half_seconds in 1..=121 {
+    for _ in 0..10 { player.app.advance() }
+    if half_seconds == 120 { expect player.river() == river_at_start }
+    expect player.bridge() == bridge
+    screen = player.screen()
+    expect screen.contains("Load, tonnes {"  0.0".repeat(12)}")
+    expect screen.contains("Ripple ············")
+  }
+
+  expect player.river() == river_at_500ms
+}
+
+// Returns which pixels show the deck, a tank or a bank.
+fn Player.bridge(edit self) -> List<Bool> {
+  inks: List<Ink> = [:planks, :black, :tank, :white, :sunken, :grass, :earth]
+  solid = inks.map(ink => ink.color())
+  pixels = @frame().runs().flat_map(runs => pixels_in(runs, '▀') + pixels_in(runs, '▄'))
+  pixels.map(color => solid.has(color))
+}
+
+test "the title screen's swell keeps time with its parade" {
+  var player = Player.new()
+  expect player.river() == river_at_start
+  player.wait(60)
+  expect player.river() == river_at_3s
 }
 
 test "any keys can be played on a screen of any size" (
