@@ -35,9 +35,9 @@ const highlight = Style {
   bold: true,
 }
 
-pub fn draw(edit frame: Frame, game: Game) {
+pub fn draw(edit frame: Frame, game: Game, has_color: Bool) {
   draw_heading(edit frame, game)
-  scene.draw(game.parade, frame.columns).put(edit frame, scene_row)
+  scene.draw(game.parade, frame.columns, has_color).put(edit frame, scene_row)
   if not game.is_over() { draw_call(edit frame, game) }
   draw_loads(edit frame, game.parade)
   draw_ripple(edit frame, game)

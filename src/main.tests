@@ -19,6 +19,18 @@ test "q quits, and the terminal is put back" {
   expect Stdout.out.contains("Wet boots")
 }
 
+test "the swell is drawn as a line only on a terminal with no colour" {
+  run_as_written()
+  (name, value) = each(("TERM", "xterm"), ("TERM", "xterm-256color"), ("NO_COLOR", "1"))
+  Env.vars["TERM"] = "xterm"
+  Env.vars[name] = value
+  Stdin.after(1s, "\r")
+  Stdin.after(2s, "q")
+  expect main() == 0
+  (title, some(board)) = Stdout.out.cut_bytes("Wet boots") else panic("no crossing began")
+  for drawn in [title, board] { expect drawn.contains("─") == (name == "NO_COLOR") }
+}
+
 test "Ctrl-C isn't a success" {
   run_as_written()
   Stdin.after(1s, "\x03")

@@ -35,7 +35,7 @@ pub table Ink | code: u8 | is_backdrop: Bool {
 
 pub fn Ink.color(self) -> Color { :numbered(@code) }
 
-pub type Picture { pub readonly width: Size, pixels: List<List<Ink>> }
+pub type Picture { pub readonly width: Size, pub readonly has_color: Bool, pixels: List<List<Ink>> }
   claim every row in @pixels { row.size == @width }
 
 pub spec fn Picture.height(self) -> Int { @pixels.size }
@@ -46,8 +46,8 @@ pub spec fn Picture.ink_at(self, x: Int, y: Int) -> Ink? {
 }
 
 // `rows` counts cells, so the picture is twice as many pixels tall.
-pub fn Picture.new(width: Size, rows: Size, ink: Ink) -> Picture {
-  Picture { width, pixels: List.filled(2 * rows, List.filled(width, ink)) }
+pub fn Picture.new(width: Size, rows: Size, ink: Ink, has_color: Bool) -> Picture {
+  Picture { width, has_color, pixels: List.filled(2 * rows, List.filled(width, ink)) }
 }
 
 // Ignores a pixel that's outside the picture.
@@ -59,7 +59,7 @@ pub fn Picture.paint_down(edit self, x: Int, top: Int, end: Int, ink: Ink) {
   for y in top..end { @paint(x, y, ink) }
 }
 
-fn cell(upper: Ink, lower: Ink) -> (Str, Style) {
+fn Picture.cell(self, upper: Ink, lower: Ink) -> (Str, Style) {
   if upper.is_backdrop and lower.is_backdrop and lower is not :surface {
     // The line is at the very top of its cell, so that even without colour a wet deck is below it.
     return (if upper is :surface { "▔" } else { " " }, backdrop_style(upper))
@@ -70,7 +70,9 @@ fn cell(upper: Ink, lower: Ink) -> (Str, Style) {
   }
 
   if upper.is_backdrop {
-    return ("▄", Style { color: lower.color(), background: upper.color() })
+    // Without colour, half a cell of water would look just like a plank.
+    glyph = if lower is :surface and not @has_color { "─" } else { "▄" }
+    return (glyph, Style { color: lower.color(), background: upper.color() })
   }
 
   ("▀", Style { color: upper.color(), background: lower.color() })
@@ -82,14 +84,14 @@ fn backdrop_style(ink: Ink) -> Style { Style { color: Ink.navy.color(), backgrou
 pub fn Picture.put(self, edit frame: Frame, top: Int) {
   for row in 0..@pixels.size / 2 {
     for x in 0..@width {
-      (glyph, style) = cell(@pixels[2 * row][x], @pixels[2 * row + 1][x])
+      (glyph, style) = @cell(@pixels[2 * row][x], @pixels[2 * row + 1][x])
       frame.put(x, top + row, glyph, style)
     }
   }
 }
 
 test "without colour, shapes stand out from the sky and the waterline is marked" {
-  var picture = Picture.new(4, 2, :sky), frame = Frame.new((4, 2))
+  var picture = Picture.new(4, 2, :sky, has_color: false), frame = Frame.new((4, 2))
   picture.paint(0, 0, :red)
   picture.paint(1, 1, :red)
   picture.paint_down(2, -5, 9, :tank)
@@ -97,4 +99,14 @@ test "without colour, shapes stand out from the sky and the waterline is marked"
   picture.paint(4, 0, :red)
   picture.put(edit frame, 0)
   expect frame.text().lines() == ["▀▄█", "  █▔"]
+}
+
+test "a surface in the middle of a cell is a line without colour, and never hides a plank" {
+  (has_color, expected) = each((true, "▄▀▄"), (false, "─▀▄"))
+  var picture = Picture.new(3, 1, :sky, has_color), frame = Frame.new((3, 1))
+  for x in 0..3 { picture.paint(x, 1, :surface) }
+  picture.paint(1, 0, :planks)
+  picture.paint(2, 1, :wet_planks)
+  picture.put(edit frame, 0)
+  expect frame.text().lines() == [expected]
 }

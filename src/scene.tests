@@ -6,7 +6,7 @@ import ./units { Kind, Order }
 // Reads the colour of each pixel back from the cells that a terminal would be sent.
 fn colors_on_screen(parade: Parade, width: Size) -> List<List<Color>> {
   var frame = Frame.new((width, rows)), columns = List.filled(width, List<Color>())
-  draw(parade, width).put(edit frame, 0)
+  draw(parade, width, has_color: true).put(edit frame, 0)
   for runs in frame.runs() {
     var x = 0
     for run in runs {
@@ -213,13 +213,14 @@ table is_inked(glyph: Char, slice: Int) -> Bool {
   '▀' | 0..=3 => true
   '▄' | 4..=7 => true
   '▔' | 0     => true
+  '─' | 4     => true
   _   | _     => false
 }
 
 // Returns the colour of each slice in each column, on a white on black terminal with this palette.
 fn slices_on_terminal(parade: Parade, palette: ColorSupport) -> List<List<Color>> {
   var frame = Frame.new((80, rows)), terminal = tui.Pane.new(80, rows, 0)
-  draw(parade, 80).put(edit frame, 0)
+  draw(parade, 80, has_color: palette is not :no_color).put(edit frame, 0)
   _ = terminal.push(frame.runs().map(runs => tui.format_runs(runs, palette)).join("\r\n"))
   var columns = List.filled(80, List.filled(8 * rows, Color.black))
   for row, runs in terminal.frame(0).runs() {
@@ -364,6 +365,28 @@ test "with 16 colours too, the water and the tanks' dark parts follow the swell 
       surface =
         slices.chunks(slices_per_pixel).list().find_where(pixel => [dark, water].has(pixel[3]))
       expect surface == 20 - expected_rise(parade, column)
+    }
+
+    for _ in 0..10 { parade.advance() }
+  }
+}
+
+test "with no colour, the tanks keep their shape, and the swell between them is a thin line" {
+  var parade = Parade.new([])
+  for _ in 0..12 {
+    var frame = Frame.new((80, rows))
+    draw(parade, 80, has_color: false).put(edit frame, 0)
+    lines = frame.text().lines()[9..12].map(line => line.char_list())
+    for first in 0..60 by 5 {
+      expected = match expected_rise(parade, first + 4) {
+        1 => ["█▀██─", "▀██▀ ", "     "]
+        0 => ["█▀██ ", "▀██▀▔", "     "]
+        else => ["█▀██ ", "▀██▀─", "     "]
+      }
+
+      for row, line in lines {
+        expect line[bridge_x(80) + first..][..5] == expected[row].char_list()
+      }
     }
 
     for _ in 0..10 { parade.advance() }

@@ -21,7 +21,7 @@ table key_for(order: Order) -> Char {
 }
 
 // This runs again after every key or timer, so the state changes only inside a handler.
-pub fn show(edit app: App) {
+pub fn show(edit app: App, has_color: Bool) {
   ui.with_size((columns, rows) => {
     if columns < min_columns or rows < min_rows {
       ui.text("The parade is waiting for a window of {min_columns} by {min_rows}. Press q to quit.")
@@ -29,7 +29,7 @@ pub fn show(edit app: App) {
       if ui.every("tick", deck.tick) { app.advance() }
       handle_keys(edit app)
       ui.spacer()
-      ui.canvas(height: :fixed(min_rows), (edit frame) => draw(edit frame, app))
+      ui.canvas(height: :fixed(min_rows), (edit frame) => draw(edit frame, app, has_color))
       ui.spacer()
     }
   })
@@ -76,14 +76,14 @@ fn handle_orders(edit game: Game) {
   if is_typed('k') { game.take_call() }
 }
 
-fn draw(edit frame: Frame, app: App) {
+fn draw(edit frame: Frame, app: App, has_color: Bool) {
   last_row = min_rows - 1
   game = app.game else {
-    title.draw(edit frame, app)
+    title.draw(edit frame, app, has_color)
     return put_keys(edit frame, last_row, [("↑ ↓", "choose"), ("Enter", "start"), ("q", "quit")])
   }
 
-  board.draw(edit frame, game)
+  board.draw(edit frame, game, has_color)
   if game.is_over() {
     card.draw(edit frame, game)
     put_keys(edit frame, last_row, [("r", "try again"), ("Enter", "menu"), ("q", "quit")])

@@ -25,7 +25,9 @@ fn Player.at_the_fete() -> Player {
 
 fn Player.frame(edit self) -> Frame {
   edit app = @app
-  @session.render((edit provider) => with ui.View = edit provider { show(edit app) })
+  @session.render((edit provider) => with ui.View = edit provider {
+    show(edit app, has_color: true)
+  })
 }
 
 fn Player.screen(edit self) -> Text { @frame().text() }
