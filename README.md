@@ -24,6 +24,7 @@ It needs a window of 80 by 24, and looks best with 256 colours. A crossing takes
 
 There are 50 marks for tight ranks and 50 for steady marching. Gold takes 75, silver 60 and
 bronze 40. The floats' crews get wet first, and the bands and dancers make most of the wave.
+The swell on the river is only for looks, and wets nobody.
 
 ## The bridge keeper
 The keeper looks 9 seconds ahead. If a unit is going to get wet in that time with no further order,
@@ -48,11 +49,15 @@ you took, and they cost no marks. But the keeper is cautious, and only wins gold
   of your own changes only the picked unit. Any order stands until the next or until that unit has
   crossed, and then it marches on. Picking and pausing change nothing else, and the pick only moves
   by itself once its unit has crossed. Which key does what is only tested.
-- **A rank's boots get wet exactly when the deck's level in their column is below the waterline,**
+- **A rank's boots get wet exactly when the deck's level in their column is below still water,**
   and they stay wet. That column is at least partly beneath the unit, and no bank is ever under
   water. The picture has the roadway at that same level in every column, and in wet planks just
-  where it's below the waterline. Working out the level from the pontoons, painting the water and
+  where it's below still water. Working out the level from the pontoons, painting the water and
   the boots, and getting the picture onto the screen are only tested.
+- **The swell never rises over a dry plank, or sinks below a wet one,** in the plank's column or the
+  next on either side. It lies flat just where it would, and on the banks. Everywhere else it has its
+  full shape, and moves a column toward the near bank every ten ticks. Painting it at that height,
+  and that ten ticks take half a second, are only tested.
 - **Each unit earns and loses just what the rules say,** in every tick. One that stands earns
   nothing, whatever the others do, and is charged while any of it is on the bridge. Neither mark can
   rise while the whole parade stands still.
@@ -77,8 +82,11 @@ Apart from working out the card, which is proved not to panic, these are about c
 - The wave: it builds under a regular beat, travels, dies out of step and doesn't grow without end.
   A hurry stamps half as hard again as a march, and a unit stamps only on the pontoons beneath it.
 - The colours of every frame of whole crossings are read back, to check the planks and the wet boots
-  against them. The load that's shown under each tank is read back too, through whole crossings.
-- The water is seen to begin at the waterline with full colour, 256 colours, 16 or none.
+  against the water. The load that's shown under each tank is read back too, through whole crossings.
+- The water is seen to begin at the swell's height with full colour, 256 colours or 16, and so is the
+  dark part of each tank. With none, it's seen between the tanks. The swell is the same in a wider
+  window, and the title screen has it too.
+- A float's crew have trousers that differ from their boots and the sky, even with 16 colours.
 - Each parade can be won dry for gold, and watching it or giving everyone one order doesn't do that.
 - Taking the call once a second brings each parade over dry. All 20 points in the second at which an
   order can take effect are tried.
