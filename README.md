@@ -35,48 +35,54 @@ break step." or "Halt 4 and all behind. The rest break step." If even that one w
 adds "Some will get wet." It's bright and marked `>>` while taking it would change an order, and
 faint otherwise. Nothing happens unless you press k.
 
-Pressing k once a second from the start brings every parade over dry. The card says how many calls
-you took, and they cost no marks. But the keeper is cautious, and only wins gold at the Village Fête.
+A call is worked out for the moment that it's made. Taken later in that second, it can wet boots
+that it didn't warn of, so check the forecasts after you press k.
+
+Pressing k at the same point in every second, from the start, brings every parade over dry. An uneven
+beat nearly always does. The card says how many calls you took, and they cost no marks. But the
+keeper is cautious, and only wins gold at the Village Fête.
 
 ## What's proved
+The game moves in ticks, 20 to a second. The proofs are about what it works out in each tick. That it
+keeps time, which key does what, and all that reaches the screen are only tested. So is that it never
+crashes, except in working out the card, where that's proved.
+
 - **No weight is lost at the joints.** When a unit is wholly on the bridge, the pontoons' shares add
   up to exactly its weight. Wherever it is, each pontoon's share is the part that's above it, to
   within a kilogram, and the shares of several units add up. In every tick the deck is handed those
   whole loads plus the stamping, of which there's none if everyone has halted. That the stamping
   averages nothing, and how the deck moves under it all, are only tested.
-- **Units never pass each other,** or come within a metre. Each moves at the pace of its order
+- **Units never pass each other,** or come closer than a metre. Each moves at the pace of its order
   unless it's right behind another, and one that halts or marks time stays where it is. An order
-  of your own changes only the picked unit. Any order stands until the next or until that unit has
-  crossed, and then it marches on. Picking and pausing change nothing else, and the pick only moves
-  by itself once its unit has crossed. Which key does what is only tested.
-- **A rank's boots get wet exactly when the deck's level in their column is below still water,**
-  and they stay wet. That column is at least partly beneath the unit, and no bank is ever under
-  water. The picture has the roadway at that same level in every column, and in wet planks just
-  where it's below still water. Working out the level from the pontoons, painting the water and
-  the boots, and getting the picture onto the screen are only tested.
+  of your own changes only the picked unit. A unit keeps its order until it's given another, and
+  marches on once it has crossed. Picking and pausing change nothing else, and the pick only moves
+  by itself once its unit has crossed.
+- **A rank's boots get wet exactly when the deck in their column is below still water,** and they
+  stay wet. That column is at least partly beneath the unit, and no bank is ever under water. The
+  deck is painted at the height by which the boots are judged, and looks wet just where it's below
+  still water. Working out that height from the pontoons, and painting the water and the boots, are
+  only tested.
 - **The swell never rises over a dry plank, or sinks below a wet one,** in the plank's column or the
-  next on either side. It lies flat just where it would, and on the banks. Everywhere else it has its
-  full shape, and moves a column toward the near bank every ten ticks. Painting it at that height,
-  and that ten ticks take half a second, are only tested.
-- **Each unit earns and loses just what the rules say,** in every tick. One that stands earns
+  next on either side. Where a crest or a trough would do that, the water lies flat. Everywhere else
+  between the banks the swell has its full shape, and moves a column toward the near bank every half
+  second. The banks have none. Painting the water and the tanks to match it is only tested.
+- **Each unit earns and loses just the marks that NOTES.md gives.** One that stands earns
   nothing, whatever the others do, and is charged while any of it is on the bridge. Neither mark can
   rise while the whole parade stands still.
 - **The card adds up.** Each mark starts from nothing, is its share of a perfect crossing rounded
   down, and can't come to more than 50. The wet boots are those of the wet ranks, the score is the
-  marks less the wet boots, and the prize follows the score. Printing those figures is only tested.
+  marks less the wet boots, and the prize follows the score.
 - **A crossing is over exactly when the whole of every unit is on the far bank.** Nothing moves
-  after that, or during a pause. That the card is shown then is only tested.
+  after that, or during a pause.
 - **The forecast comes true.** With no further order, a unit's next rank gets wet in just the second
-  that's forecast, and a unit with no forecast gets no wetter for 9 seconds. Putting that in its
-  panel is only tested.
-- **The keeper's call is the driest of the plans** over the next 9 seconds, and is marked as wetting
-  boots exactly when it would. It's made at the start and at each whole second, and nothing else
-  changes it. How ties are broken, and the call's words, are only tested.
+  that's forecast, and a unit with no forecast gets no wetter for 9 seconds.
+- **The keeper's call is the driest of its plans, at the moment that it's made.** It warns of wet
+  boots exactly when that plan, taken at once and kept for 9 seconds, would wet some. Neither is
+  promised of a call that's taken later. It's made at the start and at each whole second, and nothing
+  else changes it. How ties are broken is only tested.
 - **Looking ahead changes nothing.** A tick plays just as it would with no keeper. Taking the call
   gives its orders to every unit that hasn't crossed, and is counted exactly when that changes an
   order. It leaves the time, the deck, the boots, the marks, the pick and the pause as they were.
-
-Apart from working out the card, which is proved not to panic, these are about calls that return.
 
 ## What's only tested
 - The wave: it builds under a regular beat, travels, dies out of step and doesn't grow without end.
@@ -87,9 +93,10 @@ Apart from working out the card, which is proved not to panic, these are about c
   dark part of each tank. With none, it's seen between the tanks. The swell is the same in a wider
   window, and the title screen has it too.
 - A float's crew have trousers that differ from their boots and the sky, even with 16 colours.
-- Each parade can be won dry for gold, and watching it or giving everyone one order doesn't do that.
-- Taking the call once a second brings each parade over dry. All 20 points in the second at which an
-  order can take effect are tried.
+- Each parade can be won dry for gold, but not by watching, or by giving everyone one order at the
+  start.
+- Taking the call at the same point in every second brings each parade over dry. All 20 points at
+  which an order can take effect are tried.
 - The keeper's calls, ties included, agree with a plain model, through whole crossings and after
   random orders.
 - The best scores, the panels, the notices, how the call and the tanks look, the count of calls on
