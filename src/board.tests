@@ -212,6 +212,44 @@ test "the call at the fête is faint until the keeper wants another order, at a 
   }
 }
 
+fn fete_call_at(time: Duration) -> (Text, Bool) {
+  var game = Game.new(:fete)
+  game.wait(time.ms() / 50)
+  shown_call(game)
+}
+
+test fete_call_at {
+  16.95s => ("All march.", false)
+  17s    => ("All break step.", true)
+  21.2s  => ("Halt 3 and all behind. The rest break step.", true)
+  21.25s => ("All march.", false)
+  21.5s  => ("All march.", false)
+  21.95s => ("All break step.", true)
+  23.75s => ("All break step.", true)
+  23.8s  => ("Halt 3 and all behind. The rest break step.", true)
+  29.05s => ("All break step.", true)
+  29.1s  => ("All break step. Some will get wet.", true)
+  29.2s  => ("All break step. Some will get wet.", true)
+  29.25s => ("Halt 3 and all behind. The rest break step. Some will get wet.", true)
+  29.75s => ("Halt 3 and all behind. The rest break step. Some will get wet.", true)
+}
+
+test "a call gains its warning in the middle of a second, when no plan is drier" {
+  var game = Game.new(:fete)
+  game.wait(each(434..439))
+  expect shown_call(game) == ("All march. Some will get wet.", false)
+  expect forecasts(game) == ["", "", "wet in 9s", "", ""]
+}
+
+test "a call that's made in the middle of a second can be taken during a pause" {
+  var game = Game.new(:fete)
+  game.wait(476)
+  game.toggle_pause()
+  game.take_call()
+  expect panel_lines(game, 1) == ["break", "break", "halt", "halt", "halt"]
+  expect forecasts(game) == ["", "", "", "", ""]
+}
+
 test "the call stays through a pause and any orders, and is faint just while they all match it" {
   var game = Game.new(:fete)
   game.wait(440)

@@ -58,17 +58,19 @@ fn following_the_keeper(event: Event, delay: Int) -> Game {
 }
 
 // Returns the two marks, the wet boots, the score and the calls that were taken.
-fn figures(event: Event, delay: Int) -> [Int; 5] {
-  game = following_the_keeper(event, delay)
-  card = game.parade.card()
-  [card.tight_ranks, card.steady_marching, card.wet_boots, card.score(), game.calls_taken]
+fn Game.figures(self) -> [Int; 5] {
+  card = @parade.card()
+  [card.tight_ranks, card.steady_marching, card.wet_boots, card.score(), @calls_taken]
 }
 
+fn figures(event: Event, delay: Int) -> [Int; 5] { following_the_keeper(event, delay).figures() }
+
 test figures {
-  :fete, 0       => [50, 28, 0, 78, 2]
-  :market_day, 0 => [45, 24, 0, 69, 10]
-  :carnival, 0   => [45, 20, 0, 65, 8]
-  :carnival, 19  => [43, 20, 0, 63, 10]
+  :fete, 0        => [50, 28, 0, 78, 2]
+  :market_day, 0  => [45, 24, 0, 69, 10]
+  :market_day, 15 => [44, 23, 0, 67, 6]
+  :carnival, 0    => [45, 20, 0, 65, 8]
+  :carnival, 19   => [43, 20, 0, 63, 10]
 }
 
 test "the keeper wins gold at the fête, and silver in the other parades" {
@@ -80,6 +82,48 @@ test "the keeper wins gold at the fête, and silver in the other parades" {
 test "taking the call at any fixed point in each second brings every parade over dry" {
   set_time_limit(120s)
   expect following_the_keeper(each(Event.all), each(0..20)).parade.wet_boots() == 0
+}
+
+test "taking the call at 21.5 s at the fête changes no order, and wets nobody" {
+  var game = Game.new(:fete)
+  for _ in 0..430 { game.advance() }
+  game.take_call()
+  for _ in 0..180 { game.advance() }
+  expect game.parade.wet_boots() == 0
+  expect game.calls_taken == 0 and game.parade.procession.units.all(unit => unit.order is :march)
+}
+
+test "the carnival comes over dry on this uneven beat" {
+  uneven = [
+    17.7s,
+    18.6s,
+    20.7s,
+    32.8s,
+    34.25s,
+    35s,
+    36.25s,
+    38.2s,
+    39.95s,
+    70.25s,
+    71.8s,
+    72.75s,
+    73.75s,
+    75.8s,
+    76.1s,
+    78.75s,
+  ]
+
+  var game = Game.new(:carnival)
+  while not game.is_over() {
+    now = 50ms * game.parade.clock
+    expect now < 180s
+    press =
+      uneven.first_where(time => time.seconds() == now.seconds()) else (1s * now.seconds() + 500ms)
+    if now == press { game.take_call() }
+    game.advance()
+  }
+
+  expect game.figures() == [42, 21, 0, 63, 14]
 }
 
 test "at the fête, only two of the keeper's calls change anything" {
