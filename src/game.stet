@@ -24,6 +24,9 @@ pub type Game {
     @picked == @parade.procession.units.size - 1
   }
 
+  // The call is good for as long as it shows, whatever the time and whatever orders are given.
+  claim @call.is_good(@parade)
+
 pub fn Game.new(event: Event) -> Game {
   claim result.call == keeper.call(result.parade) and result.calls_taken == 0
 

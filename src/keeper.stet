@@ -79,11 +79,16 @@ fn plans(units: [Unit]) -> List<Plan> {
   plans
 }
 
+// The dry boots that the plan would wet, if it were given now and kept for 9 seconds.
+spec fn Plan.boots_wetted(self, parade: Parade) -> Int {
+  @given(parade).after(180).wet_boots() - parade.wet_boots()
+}
+
 // What a plan would do to the boots that are still dry. Those that it wets are endangered too.
 data Risk { wetted: Int, endangered: Int }
 
 fn risk(plan: Plan, parade: Parade) -> Risk {
-  claim result.wetted == plan.given(parade).after(180).wet_boots() - parade.wet_boots()
+  claim result.wetted == plan.boots_wetted(parade)
 
   var future = plan.given(parade), low_ranks = parade.wet_ranks
   for tick in 0..ticks_ahead {
@@ -114,14 +119,16 @@ fn boots_in(ranks: [WetRanks], units: [Unit]) -> Int {
 
 pub data Call { plan: Plan, wets_boots: Bool }
 
-pub fn call(parade: Parade) -> Call {
-  // The call is one of the plans, and none of them is drier.
-  claim plans(parade.procession.units).has(result.plan)
-  claim every plan in plans(parade.procession.units) {
-    risk(result.plan, parade).wetted <= risk(plan, parade).wetted
-  }
+// Whether, if the call is taken now, no plan would have been drier, and boots get wet just if it
+// warns of that.
+pub spec fn Call.is_good(self, parade: Parade) -> Bool {
+  wetted = @plan.boots_wetted(parade)
+  @wets_boots == (wetted > 0)
+    and every plan in plans(parade.procession.units) { wetted <= plan.boots_wetted(parade) }
+}
 
-  claim result.wets_boots == (risk(result.plan, parade).wetted > 0)
+pub fn call(parade: Parade) -> Call {
+  claim plans(parade.procession.units).has(result.plan) and result.is_good(parade)
 
   choices = plans(parade.procession.units)
   risks = choices.map(plan => risk(plan, parade))

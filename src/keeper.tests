@@ -1,3 +1,4 @@
+import ./game { Game }
 import ./programme { Event }
 
 fn watched(event: Event, seconds: Int) -> Parade {
@@ -83,10 +84,12 @@ fn model_call(parade: Parade) -> (Text, List<Order>) {
   (if wetted > 0 { "{words} Some will get wet." } else { words }, orders)
 }
 
+fn Call.spelled_out(self, parade: Parade) -> (Text, List<Order>) {
+  ("{self}", List.filled_by(parade.procession.units.size, at => @plan.order_for(at)))
+}
+
 fn check_call(parade: Parade) {
-  made = call(parade)
-  orders = List.filled_by(parade.procession.units.size, at => made.plan.order_for(at))
-  expect ("{made}", orders) == model_call(parade)
+  expect call(parade).spelled_out(parade) == model_call(parade)
 }
 
 test "the call agrees with a plain model all through a crossing" {
@@ -106,5 +109,29 @@ test "the call agrees with a plain model after any orders" (
     parade.command(choice % event.lineup().size, order)
     for _ in 0..ticks { parade.advance() }
     check_call(parade)
+  }
+}
+
+// Presses k in a copy of the game, and watches for 9 seconds.
+fn check_taking_the_call(take game: Game) {
+  (_, driest) = model_call(game.parade)
+  (fewest, _) = model_outcome(game.parade, driest)
+  was_warned = "{game.call}".contains("Some will get wet.")
+  game.take_call()
+  (wetted, _) = model_outcome(game.parade, [])
+  expect wetted <= fewest and was_warned == (wetted > 0)
+}
+
+test "whenever the call is taken, no plan is drier, and boots get wet just if it warned" (
+  event: Event,
+  orders: List<(u8, Order, u8)>,
+) {
+  var game = Game.new(event)
+  for _ in 0..400 { game.advance() }
+  for (choice, order, ticks) in orders.first_items(6) {
+    for _ in 0..ticks { game.advance() }
+    game.pick(choice % event.lineup().size)
+    game.command(order)
+    check_taking_the_call(game)
   }
 }
