@@ -19,6 +19,8 @@
    marks, whether I give them by k or one by one, and the keeper never gives an order unasked.
 9. Pressing k once a second from the start, at any fixed point in the second, brings each parade
    over dry.
+10. Whenever I take the call and give no further order, none of the keeper's plans would have wet
+    fewer boots in the next 9 seconds, and boots get wet in that time exactly if the call warned me.
 
 ## Other rules
 - Halting and marking time are two orders. A unit that marks time keeps stamping to the drum, and
@@ -78,7 +80,11 @@ All times are the crossing's own, which stops during a pause.
   dry boots to less than 2 cm above the water, or lower, by the deck's exact height in their column.
   On a further tie, it's the earliest. If it wets any boots, it adds "Some will get wet."
 - Only the 9 seconds to come count toward a plan, and not where a boot is as the call is made.
-- The call stays until the next whole second, whatever orders are given. It stands out while taking
+- At each twentieth of a second in between, the call that's showing is judged again, as if taken now
+  and kept for 9 seconds. If one of the plans would wet fewer boots, the keeper calls afresh at once.
+  Otherwise the call keeps its orders, even if a tie would now go to another plan, or its float no
+  longer has a plan. Either way, it warns exactly when taking it now would wet boots.
+- Giving an order doesn't change the call's words until time passes. The call stands out while taking
   it would change an order, and is faint otherwise.
 - k gives the call that's showing to every unit that hasn't crossed, even during a pause, and changes
   neither the pick nor the pause. It does nothing on the menu or the card.

@@ -35,8 +35,8 @@ break step." or "Halt 4 and all behind. The rest break step." If even that one w
 adds "Some will get wet." It's bright and marked `>>` while taking it would change an order, and
 faint otherwise. Nothing happens unless you press k.
 
-A call is worked out for the moment that it's made. Taken later in that second, it can wet boots
-that it didn't warn of, so check the forecasts after you press k.
+A call is good for as long as it shows. The keeper judges it again 20 times a second, and changes it
+at once if another plan has become drier. Its warning is always about taking it now.
 
 Pressing k at the same point in every second, from the start, brings every parade over dry. An uneven
 beat nearly always does. The card says how many calls you took, and they cost no marks. But the
@@ -76,10 +76,11 @@ crashes, except in working out the card, where that's proved.
   after that, or during a pause.
 - **The forecast comes true.** With no further order, a unit's next rank gets wet in just the second
   that's forecast, and a unit with no forecast gets no wetter for 9 seconds.
-- **The keeper's call is the driest of its plans, at the moment that it's made.** It warns of wet
-  boots exactly when that plan, taken at once and kept for 9 seconds, would wet some. Neither is
-  promised of a call that's taken later. It's made at the start and at each whole second, and nothing
-  else changes it. How ties are broken is only tested.
+- **Whenever you take the keeper's call, none of its plans would have been drier** over the next 9
+  seconds, if you give no further order. Boots get wet in that time exactly if the call warned of it.
+  That holds at every tick, whatever orders you've given before. The call is made afresh at the start
+  and at each whole second. In between, its orders change just when another plan is drier. How ties
+  are broken is only tested.
 - **Looking ahead changes nothing.** A tick plays just as it would with no keeper. Taking the call
   gives its orders to every unit that hasn't crossed, and is counted exactly when that changes an
   order. It leaves the time, the deck, the boots, the marks, the pick and the pause as they were.
@@ -97,8 +98,8 @@ crashes, except in working out the card, where that's proved.
   start.
 - Taking the call at the same point in every second brings each parade over dry. All 20 points at
   which an order can take effect are tried.
-- The keeper's calls, ties included, agree with a plain model, through whole crossings and after
-  random orders.
+- The keeper's calls, ties included, agree with a plain model, at every tick of whole crossings and
+  after random orders.
 - The best scores, the panels, the notices, how the call and the tanks look, the count of calls on
   the card, the keys, any size of window, and putting the terminal back.
 

@@ -13,7 +13,6 @@ pub type Game {
   pub readonly parade: Parade,
   pub readonly picked: Size = 0,
   pub readonly is_paused: Bool = false,
-  // This was made at the last whole second.
   pub readonly call: Call,
   pub readonly calls_taken: Size = 0,
 }
@@ -60,6 +59,7 @@ pub fn Game.command(edit self, order: Order) {
   claim identical(self, Game { ..old self, parade: @parade }) and @parade.clock == old @parade.clock
 
   @parade.command(@picked, order)
+  proof keeper.orders_leave_call_good(@call, old @parade, @parade)
 }
 
 // Whether taking the keeper's call would change any order.
@@ -76,6 +76,7 @@ pub fn Game.take_call(edit self) {
 
   if not @is_call_waiting() { return }
   @call.plan.give(edit @parade)
+  proof keeper.orders_leave_call_good(@call, old @parade, @parade)
   @calls_taken += 1
 }
 
@@ -97,23 +98,27 @@ pub fn Game.advance(edit self) {
   // The pick never leaves a unit that can still take orders, so an order can't go astray.
   claim if not @parade.procession.units[old @picked].has_crossed() { @picked == old @picked }
 
-  // The keeper has no hand in a tick, and makes a new call only on a whole second.
+  // The keeper has no hand in a tick.
   claim if not (old @is_paused or (old self).is_over()) {
     identical(@parade, (old @parade).advanced())
   }
 
+  // The call is made afresh on a whole second, and judged again at each tick between.
   claim @call
-    == if @parade.clock != old @parade.clock and @parade.clock % 20 == 0 {
+    == if @parade.clock == old @parade.clock {
+      old @call
+    } else if @parade.clock % 20 == 0 {
       keeper.call(@parade)
     } else {
-      old @call
+      (old @call).judged_again(@parade)
     }
 
   claim @calls_taken == old @calls_taken
 
   if @is_paused or @is_over() { return }
   @parade.advance()
-  if @parade.clock % ticks_per_second == 0 { @call = keeper.call(@parade) }
+  is_whole_second = @parade.clock % ticks_per_second == 0
+  @call = if is_whole_second { keeper.call(@parade) } else { @call.judged_again(@parade) }
   units = @parade.procession.units
   if units[@picked].has_crossed() and @picked + 1 < units.size { @picked += 1 }
 }

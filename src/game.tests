@@ -45,7 +45,7 @@ test "only a unit that can take orders is ever picked" {
   expect game.picked == 4
 }
 
-// Takes the call once a second, this many ticks after it's made.
+// Takes the call once a second, this many ticks after the whole second.
 fn following_the_keeper(event: Event, delay: Int) -> Game {
   var game = Game.new(event)
   while not game.is_over() {

@@ -1,6 +1,6 @@
 // The bridge keeper, who tries a few plans on copies of the crossing, and calls the driest.
 import ./forecast { ticks_ahead }
-import ./parade { Parade, WetRanks }
+import ./parade { Parade, WetRanks, boots_never_dry }
 import ./units { Order, Unit, rank_count }
 import ./weight { bridge_length }
 
@@ -62,26 +62,41 @@ pub fn Plan.would_change(self, units: [Unit]) -> Bool {
   false
 }
 
-// Returns the plans that are worth trying, with the one that wins a tie first. A float is only
-// halted to let those ahead of it get clear.
+// Whether this is one of the keeper's plans. A float is only halted to let those ahead of it get
+// clear.
+spec fn Plan.is_tried(self, units: [Unit]) -> Bool {
+  :halt_from(at) = self else return true
+  0 < at < units.size and units[at].kind is :float and not units[at - 1].has_crossed()
+}
+
+// Returns the plans that are worth trying, with the one that wins a tie first.
 fn plans(units: [Unit]) -> List<Plan> {
+  claim every plan: Plan { result.has(plan) == plan.is_tried(units) }
   claim result.size >= 2 and result[0] is :all_march and result[1] is :all_break_step
-  claim every at, unit in units {
-    result.has(:halt_from(at))
-      == (unit.kind is :float and at > 0 and not units[at - 1].has_crossed())
-  }
 
   var plans: List<Plan> = [:all_march, :all_break_step]
   for at in reverse 1..units.size {
+    invariant every plan: Plan {
+      plans.has(plan) == (plan.is_tried(units) and not (plan is :halt_from(first) and first < at))
+    }
+
     if units[at].kind is :float and not units[at - 1].has_crossed() { plans.push(:halt_from(at)) }
   }
 
   plans
 }
 
-// The dry boots that the plan would wet, if it were given now and kept for 9 seconds.
+// The dry boots that the plan would wet, if it were given now and kept for 9 seconds. Boots never
+// dry, but without the `max` a proof would only know that of the plans that the code has played.
 spec fn Plan.boots_wetted(self, parade: Parade) -> Int {
-  @given(parade).after(180).wet_boots() - parade.wet_boots()
+  max(@given(parade).after(180).all_wet_boots() - parade.all_wet_boots(), 0)
+}
+
+// Whether one of the keeper's plans would wet fewer boots.
+spec fn Plan.is_beaten(self, parade: Parade) -> Bool {
+  any other: Plan {
+    other.is_tried(parade.procession.units) and other.boots_wetted(parade) < @boots_wetted(parade)
+  }
 }
 
 // What a plan would do to the boots that are still dry. Those that it wets are endangered too.
@@ -93,8 +108,11 @@ fn risk(plan: Plan, parade: Parade) -> Risk {
   var future = plan.given(parade), low_ranks = parade.wet_ranks
   for tick in 0..ticks_ahead {
     invariant identical(future, plan.given(parade).after(tick))
+    invariant future.all_wet_boots() >= parade.all_wet_boots()
 
+    spec before = future
     future.advance()
+    proof boots_never_dry(before, future)
     for at, unit in future.procession.units {
       for rank in 0..rank_count {
         if future.deck.height(unit.rank_column(rank)) < safe_height { low_ranks[at][rank] = true }
@@ -122,9 +140,27 @@ pub data Call { plan: Plan, wets_boots: Bool }
 // Whether, if the call is taken now, no plan would have been drier, and boots get wet just if it
 // warns of that.
 pub spec fn Call.is_good(self, parade: Parade) -> Bool {
-  wetted = @plan.boots_wetted(parade)
-  @wets_boots == (wetted > 0)
-    and every plan in plans(parade.procession.units) { wetted <= plan.boots_wetted(parade) }
+  @wets_boots == (@plan.boots_wetted(parade) > 0) and not @plan.is_beaten(parade)
+}
+
+// A plan replaces every order, so the player's orders can't spoil a call until time passes.
+pub proof fn orders_leave_call_good(shown: Call, before: Parade, after: Parade) {
+  require shown.is_good(before), after.is_same_apart_from_orders(before)
+  claim shown.is_good(after)
+
+  prove every plan: Plan { plan.boots_wetted(after) == plan.boots_wetted(before) } by {
+    plan_replaces_orders(plan, before, after)
+  }
+}
+
+proof fn plan_replaces_orders(plan: Plan, before: Parade, after: Parade) {
+  require after.is_same_apart_from_orders(before)
+  claim plan.boots_wetted(after) == plan.boots_wetted(before)
+
+  prove plan.is_given(before, plan.given(before)) and plan.is_given(after, plan.given(after))
+  prove plan.given(after).procession.units == plan.given(before).procession.units
+  prove identical(plan.given(after), plan.given(before))
+  prove after.all_wet_boots() == before.all_wet_boots()
 }
 
 pub fn call(parade: Parade) -> Call {
@@ -136,6 +172,22 @@ pub fn call(parade: Parade) -> Call {
   // On a tie, this finds the earliest.
   best = risks.find_min_by(found => (found.wetted, found.endangered)) else panic("there's no plan")
   Call { plan: choices[best], wets_boots: risks[best].wetted > 0 }
+}
+
+// Returns the call that should show now, in place of one that was made earlier.
+pub fn Call.judged_again(self, parade: Parade) -> Call {
+  claim result.is_good(parade)
+
+  // The orders change only for a drier plan, and not for one that would now win a tie.
+  claim if @plan.is_beaten(parade) { result == call(parade) } else { result.plan == @plan }
+
+  // Most calls wet nobody, and then the other plans needn't be played.
+  wetted = risk(@plan, parade).wetted
+  if wetted > 0 and plans(parade.procession.units).any(plan => risk(plan, parade).wetted < wetted) {
+    return call(parade)
+  }
+
+  Call { plan: @plan, wets_boots: wetted > 0 }
 }
 
 // Units are numbered from 1, as they are on the screen.

@@ -135,3 +135,30 @@ test "whenever the call is taken, no plan is drier, and boots get wet just if it
     check_taking_the_call(game)
   }
 }
+
+// Works out from NOTES.md what a tick leaves of the call that had these words and orders.
+fn model_next_call(parade: Parade, words: Str, orders: List<Order>) -> (Text, List<Order>) {
+  fresh = model_call(parade)
+  (wetted, _) = model_outcome(parade, orders)
+  if parade.clock % 20 == 0 or model_outcome(parade, fresh.1).0 < wetted { return fresh }
+  warning = " Some will get wet."
+  (words.trim_suffix(warning) + if wetted > 0 { warning } else { "" }, orders)
+}
+
+test "at every tick of a crossing, the call is kept or changed as a plain model says" {
+  set_time_limit(120s)
+  var game = Game.new(each(Event.all))
+  while not game.is_over() {
+    (words, orders) = game.call.spelled_out(game.parade)
+    game.advance()
+    expect game.call.spelled_out(game.parade) == model_next_call(game.parade, words, orders)
+  }
+}
+
+test "a halt that wets nobody is kept, even once the unit ahead has crossed" {
+  var parade = Parade.new([:dancers, :float])
+  Plan.all_break_step.give(edit parade)
+  while not parade.procession.units[0].has_crossed() { parade.advance() }
+  halt = Call { plan: :halt_from(1), wets_boots: false }
+  expect not plans(parade.procession.units).has(halt.plan) and halt.judged_again(parade) == halt
+}

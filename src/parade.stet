@@ -32,6 +32,14 @@ pub spec fn Parade.is_same_apart_from_units(self, other: Parade) -> Bool {
   identical(self, Parade { ..other, procession: @procession })
 }
 
+// Whether nothing differs but the units' orders.
+pub spec fn Parade.is_same_apart_from_orders(self, other: Parade) -> Bool {
+  (units, others) = (@procession.units, other.procession.units)
+  @is_same_apart_from_units(other) and units.size == others.size and every at, unit in units {
+    unit.kind == others[at].kind and unit.front == others[at].front
+  }
+}
+
 pub fn Parade.command(edit self, at: Size, order: Order) {
   require at < @procession.units.size
   claim is_delivered(order, at, old @procession.units, @procession.units)
@@ -103,6 +111,10 @@ spec fn Parade.boots_in_wet_ranks(self, at: Int) -> Int {
   boots * @wet_ranks[at].count_of(true)
 }
 
+pub spec fn Parade.all_wet_boots(self) -> Int {
+  range_list(0, @wet_ranks.size).sum(at => @boots_in_wet_ranks(at))
+}
+
 pub fn Parade.wet_boots_in(self, at: Size) -> Int {
   require at < @procession.units.size
   claim result == @boots_in_wet_ranks(at)
@@ -111,11 +123,22 @@ pub fn Parade.wet_boots_in(self, at: Size) -> Int {
 }
 
 pub fn Parade.wet_boots(self) -> Int {
-  claim result == range_list(0, @wet_ranks.size).sum(at => @boots_in_wet_ranks(at))
+  claim result == @all_wet_boots()
 
   var total = 0
   for at in 0..@procession.units.size { total += @wet_boots_in(at) }
   total
+}
+
+pub proof fn boots_never_dry(before: Parade, after: Parade) {
+  require before.advanced() returns _, identical(after, before.advanced())
+  claim after.all_wet_boots() >= before.all_wet_boots()
+
+  sum_le(
+    range_list(0, after.wet_ranks.size),
+    at => before.boots_in_wet_ranks(at),
+    at => after.boots_in_wet_ranks(at),
+  )
 }
 
 // Returns the card as it stands, which is final once the procession has crossed.
@@ -124,7 +147,7 @@ pub fn Parade.card(self) -> Card {
   claim never panics
 
   claim @judges.has_signed(result, @procession.units.size)
-  claim result.wet_boots == range_list(0, @wet_ranks.size).sum(at => @boots_in_wet_ranks(at))
+  claim result.wet_boots == @all_wet_boots()
 
   proof judges.deserved_is_possible(@judges, @procession.units)
   @judges.card(@procession.units.size, @wet_boots())

@@ -32,7 +32,8 @@ pub data Unit { kind: Kind, front: Int, order: Order = :march }
 
 pub fn Unit.rear(self) -> Int { @front - @kind.length }
 
-pub fn Unit.has_crossed(self) -> Bool { @rear() >= bridge_length }
+// Unlike `rear`, this can't overflow, which the keeper's proofs rely on.
+pub fn Unit.has_crossed(self) -> Bool { @front >= bridge_length + @kind.length }
 
 pub fn Unit.load(self) -> Load {
   // The load is the unit's whole weight, over the unit's whole length.
