@@ -1,7 +1,12 @@
 // These tests run the real main on a fake terminal. Time is simulated, so waiting takes no time.
 import sockets { FakeSignals }
 import system { FakeEnv, FakeLog, FakeStdin, FakeStdout }
+import tasks
 import unix { FakeTerminal }
+import extra/tui
+import ./board
+import ./card
+import ./game { Game }
 
 with Env = FakeEnv.new(),
   Log = FakeLog.new(),
@@ -47,4 +52,92 @@ test "the terminal is put back after SIGTERM" {
 test "it says so if there's no terminal" {
   Terminal.attached = false
   expect main() == 1 and Log.lines.any(line => line.contains("can't use the terminal"))
+}
+
+// What the terminal has accepted, and how long after the test began.
+type Recording { start: MonotonicTime, writes: List<(Duration, List<u8>)> = [] }
+
+fn Recording.now(self) -> Duration { Clock.monotonic() - @start }
+
+fn Recording.add(edit self, bytes: [u8]) { @writes.push((@now(), copy bytes)) }
+
+fn Recording.all(self) -> List<(Duration, List<u8>)> { @writes }
+
+shared port Accepted = Recording { now, add, all }
+
+// The line to the terminal, which refuses all output from the start of each stall until its end.
+type Line { stalls: List<(Duration, Duration)> }
+
+Line is Stdout {
+  forward write, flush
+
+  fn write_unbuffered(self, bytes: [u8], _more_ms: Int) -> Stdout.write_unbuffered {
+    for (start, end) in @stalls {
+      now = Accepted.now()
+      if start <= now < end and tasks.sleep(end - now) is not :woke { return :canceled }
+    }
+
+    Accepted.add(bytes)
+    :done
+  }
+}
+
+// A screen that reached the terminal at this time, and the tick of the crossing that it showed.
+data Sight { time: Duration, tick: Int, text: Text }
+
+// Leaves out the two rows that list the keys.
+fn board_lines(frame: tui.Frame) -> List<Text> {
+  frame.text().lines()[..22].map(line => copy line.trim_end())
+}
+
+fn is_shown(game: Game, screen: tui.Frame) -> Bool {
+  var frame = tui.Frame.new((80, 24))
+  board.draw(edit frame, game, has_color: true)
+  if game.is_over() { card.draw(edit frame, game) }
+  board_lines(frame) == board_lines(screen)
+}
+
+// Starts the fête at once, gives no orders, and quits after this long.
+fn watch_the_fete(stalls: List<(Duration, Duration)>, length: Duration) -> List<Sight> {
+  Env.vars["TERM"] = "xterm-256color"
+  Stdin.after(0s, "\r")
+  Stdin.after(length, "q")
+  accepted = with Accepted = Recording { start: Clock.monotonic() }, Stdout = Line { stalls } {
+    expect main() == 0
+    Accepted.all()
+  }
+
+  var terminal = tui.Pane.new(80, 24, 0), game = Game.new(:fete), sights = List<Sight>()
+  for (time, bytes) in accepted {
+    _ = terminal.push(bytes)
+    screen = terminal.frame(0)
+    if not screen.text().contains("Wet boots") { continue }
+    while not is_shown(game, screen) {
+      expect not game.is_over()
+      game.advance()
+    }
+
+    sights.push(Sight { time, tick: game.parade.clock, text: screen.text() })
+  }
+
+  sights
+}
+
+test "a stall of 20 s hides none of the wetting at the fête" {
+  run_as_written()
+  set_time_limit(120s)
+  sights = watch_the_fete([(20s, 40s)], 85s)
+
+  // The screen that was refused arrives at 40 s, and the next one is up to date.
+  back = sights.first_where(sight => sight.time > 40s) else panic("it never came back")
+  expect back.tick <= 420 and back.text.contains("Wet boots 0")
+  expect sights.first_where(sight => sight.text.contains("The deck is under water!"))?.tick == 614
+  for line in [
+    "Tight ranks, of 50 ............   50",
+    "Steady marching, of 50 ........   50",
+    "Less wet boots ................   62",
+    "Score .........................   38",
+  ] {
+    expect sights.last()?.text.contains(line) == true
+  }
 }
