@@ -65,13 +65,15 @@ fn Recording.all(self) -> List<(Duration, List<u8>)> { @writes }
 
 shared port Accepted = Recording { now, add, all }
 
-// The line to the terminal, which refuses all output from the start of each stall until its end.
-type Line { stalls: List<(Duration, Duration)> }
+// The line to the terminal. Each write takes `lag`, and all output is refused from the start of
+// each stall until its end.
+type Line { lag: Duration = 0s, stalls: List<(Duration, Duration)> = [] }
 
 Line is Stdout {
   forward write, flush
 
   fn write_unbuffered(self, bytes: [u8], _more_ms: Int) -> Stdout.write_unbuffered {
+    if @lag > 0s and tasks.sleep(@lag) is not :woke { return :canceled }
     for (start, end) in @stalls {
       now = Accepted.now()
       if start <= now < end and tasks.sleep(end - now) is not :woke { return :canceled }
@@ -85,24 +87,21 @@ Line is Stdout {
 // A screen that reached the terminal at this time, and the tick of the crossing that it showed.
 data Sight { time: Duration, tick: Int, text: Text }
 
-// Leaves out the two rows that list the keys.
-fn board_lines(frame: tui.Frame) -> List<Text> {
-  frame.text().lines()[..22].map(line => copy line.trim_end())
-}
-
 fn is_shown(game: Game, screen: tui.Frame) -> Bool {
   var frame = tui.Frame.new((80, 24))
   board.draw(edit frame, game, has_color: true)
   if game.is_over() { card.draw(edit frame, game) }
-  board_lines(frame) == board_lines(screen)
+
+  // The last two rows list the keys.
+  frame.runs()[..22] == screen.runs()[..22]
 }
 
 // Starts the fête at once, gives no orders, and quits after this long.
-fn watch_the_fete(stalls: List<(Duration, Duration)>, length: Duration) -> List<Sight> {
+fn watch_the_fete(line: Line, length: Duration) -> List<Sight> {
   Env.vars["TERM"] = "xterm-256color"
   Stdin.after(0s, "\r")
   Stdin.after(length, "q")
-  accepted = with Accepted = Recording { start: Clock.monotonic() }, Stdout = Line { stalls } {
+  accepted = with Accepted = Recording { start: Clock.monotonic() }, Stdout = line {
     expect main() == 0
     Accepted.all()
   }
@@ -126,7 +125,7 @@ fn watch_the_fete(stalls: List<(Duration, Duration)>, length: Duration) -> List<
 test "a stall of 20 s hides none of the wetting at the fête" {
   run_as_written()
   set_time_limit(120s)
-  sights = watch_the_fete([(20s, 40s)], 85s)
+  sights = watch_the_fete(Line { stalls: [(20s, 40s)] }, 85s)
 
   // The screen that was refused arrives at 40 s, and the next one is up to date.
   back = sights.first_where(sight => sight.time > 40s) else panic("it never came back")
@@ -139,5 +138,40 @@ test "a stall of 20 s hides none of the wetting at the fête" {
     "Score .........................   38",
   ] {
     expect sights.last()?.text.contains(line) == true
+  }
+}
+
+// In tenths of a second, how long the terminal works, and then how long it stalls.
+type Tenths = Int where 0 <= it <= 50
+type Stalls = List<(Tenths, Tenths)> where it.size <= 3
+
+test "whenever the terminal stalls, a second at most goes unseen, and then the crossing goes on" (
+  spells: Stalls,
+) {
+  run_as_written()
+  set_time_limit(120s)
+  var line = Line {}, now = 500ms, stalled = 0s
+  for (working, stalling) in spells {
+    start = now + 100ms * working
+    now = start + 100ms * stalling
+    line.stalls.push((start, now))
+    stalled += now - start
+  }
+
+  sights = watch_the_fete(line, now + 1s)
+  for at in 1..sights.size { expect sights[at].tick - sights[at - 1].tick <= 20 }
+
+  // The crossing has lost no more time than the terminal has, to within a tick for each stall.
+  last = sights.last() else panic("nothing was seen")
+  expect last.time > now and 50ms * (last.tick + spells.size) >= last.time - stalled
+}
+
+test "a terminal that keeps up never makes the crossing wait" {
+  run_as_written()
+  lag = each(0ms, 1ms, 20ms, 45ms)
+  sights = watch_the_fete(Line { lag }, 4s).filter(sight => sight.time > 1s)
+  expect sights.size > 10
+  for sight in sights {
+    expect sight.time - sights[0].time == 50ms * (sight.tick - sights[0].tick)
   }
 }
