@@ -4,6 +4,9 @@
 - Is it all right that the swell lies flat beside a deck that's just at the waterline? A full crest
   there would show a dry deck under water, and a full trough a wet deck above it. That breaks rule
   3, and the swell mustn't change who gets wet, so the swell gives way.
+- Does "the first wet planks are seen at 30.7 s", in the ticket about stalls, mean the first that
+  wet boots? With no orders, the Fête's deck first dips under at 22.65 s, where no boot is standing.
+  I took it that way, since the deck mustn't change.
 
 ## Rules that must always hold
 1. All of a unit's weight is carried by what's beneath it. None is lost at a joint, and none lands
@@ -52,6 +55,8 @@
   longer or shorter to allow that, and a deck that's very deep hides it.
 - Nothing is random, so the same orders at the same moments give the same card.
 - The game waits while the window is smaller than 80 by 24.
+- Once the terminal refuses output, the crossing runs for one more second at most, and then waits.
+  So does the title screen's parade. A terminal that keeps up never causes a wait.
 - Best scores last until the program ends. Nothing is saved.
 - A float's crew wear mustard trousers, which stand out from their boots and the sky.
 

@@ -26,6 +26,12 @@ There are 50 marks for tight ranks and 50 for steady marching. Gold takes 75, si
 bronze 40. The floats' crews get wet first, and the bands and dancers make most of the wave.
 The swell on the river is only for looks, and wets nobody.
 
+If the terminal stops taking output, as over a stalled connection, the crossing runs for one more
+second at most, and then waits. It goes on by itself once the terminal takes output again. There are
+two limits. The game can't know about output that was accepted but not yet shown, so whatever the
+connection holds in its buffers adds to what you miss. And on a line that's merely slow, the game may
+skip frames, and may run slower.
+
 ## The bridge keeper
 The keeper looks 9 seconds ahead. If a unit is going to get wet in that time with no further order,
 its panel says when, as in "wet in 4s". Pause and try an order, and the forecast changes at once.
@@ -100,6 +106,8 @@ crashes, except in working out the card, where that's proved.
   which an order can take effect are tried.
 - The keeper's calls, ties included, agree with a plain model, at every tick of whole crossings and
   after random orders.
+- A stalled terminal makes the crossing wait, and it goes on afterwards. Stalls of random lengths
+  are tried on a simulated line, and so are lines that keep up and lines that are slow.
 - The best scores, the panels, the notices, how the call and the tanks look, the count of calls on
   the card, the keys, any size of window, and putting the terminal back.
 

@@ -7,6 +7,7 @@ import screen_io { ScreenIo }
 import terminal
 import extra/term_ui as ui
 import ./app { App }
+import ./stalls { Outbox, Output, WatchedScreen }
 import ./view
 
 // Bring the town parade over a floating bridge, in good order and with dry boots.
@@ -19,13 +20,15 @@ const time_to_stop = 5s
 fn run_on_screen(edit app: App) -> ui.Ending {
   (ending, received) = terminal.full_screen(time_to_stop, screen => with ScreenIo = screen.io() {
     has_color = ScreenIo.palette() is not :plain | :no_color
-    ui.run(
-      edit app,
-      ui.Options { uses_mouse: false },
-      (edit draft, edit provider) => with ui.View = edit provider {
-        view.show(edit draft, has_color)
-      },
-    )
+    with Output = Outbox {}, ScreenIo = WatchedScreen {} {
+      ui.run(
+        edit app,
+        ui.Options { uses_mouse: false },
+        (edit draft, edit provider) => with ui.View = edit provider {
+          view.show(edit draft, has_color, Output.is_stalled())
+        },
+      )
+    }
   })
 
   // If a signal stopped the program, it exits by that signal once main has returned.

@@ -1,4 +1,5 @@
 // These tests run the real main on a fake terminal. Time is simulated, so waiting takes no time.
+import sim
 import sockets { FakeSignals }
 import system { FakeEnv, FakeLog, FakeStdin, FakeStdout }
 import tasks
@@ -98,6 +99,9 @@ fn is_shown(game: Game, screen: tui.Frame) -> Bool {
 
 // Starts the fête at once, gives no orders, and quits after this long.
 fn watch_the_fete(line: Line, length: Duration) -> List<Sight> {
+  // Only the line may take time. While a tick is overdue the library polls for keys without
+  // waiting, so a keyboard that always answered late would never be heard.
+  sim.set_max_delay(0ms)
   Env.vars["TERM"] = "xterm-256color"
   Stdin.after(0s, "\r")
   Stdin.after(length, "q")
@@ -130,7 +134,11 @@ test "a stall of 20 s hides none of the wetting at the fête" {
   // The screen that was refused arrives at 40 s, and the next one is up to date.
   back = sights.first_where(sight => sight.time > 40s) else panic("it never came back")
   expect back.tick <= 420 and back.text.contains("Wet boots 0")
-  expect sights.first_where(sight => sight.text.contains("The deck is under water!"))?.tick == 614
+
+  // The deck first dips at 22.65 s, with nobody on that part, and first wets boots at 30.7 s.
+  floods = sights.filter(sight => sight.text.contains("The deck is under water!"))
+  expect floods.first()?.tick == 453
+  expect floods.first_where(sight => not sight.text.contains("Wet boots 0"))?.tick == 614
   for line in [
     "Tight ranks, of 50 ............   50",
     "Steady marching, of 50 ........   50",
@@ -174,4 +182,17 @@ test "a terminal that keeps up never makes the crossing wait" {
   for sight in sights {
     expect sight.time - sights[0].time == 50ms * (sight.tick - sights[0].tick)
   }
+}
+
+test "a line that's merely slow may skip frames, but doesn't stop the crossing" {
+  run_as_written()
+  sights = watch_the_fete(Line { lag: each(600ms, 950ms) }, 10s)
+  expect sights.any(sight => sight.tick >= 60)
+}
+
+test "a q that's typed during a stall quits when the stall ends" {
+  run_as_written()
+  start = Clock.monotonic()
+  _ = watch_the_fete(Line { stalls: [(1s, 60s)] }, 3s)
+  expect Clock.monotonic() - start < 61s and Terminal.mode is :normal
 }

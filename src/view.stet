@@ -21,12 +21,12 @@ table key_for(order: Order) -> Char {
 }
 
 // This runs again after every key or timer, so the state changes only inside a handler.
-pub fn show(edit app: App, has_color: Bool) {
+pub fn show(edit app: App, has_color: Bool, is_stalled: Bool) {
   ui.with_size((columns, rows) => {
     if columns < min_columns or rows < min_rows {
       ui.text("The parade is waiting for a window of {min_columns} by {min_rows}. Press q to quit.")
     } else {
-      if ui.every("tick", deck.tick) { app.advance() }
+      if ui.every("tick", deck.tick) and not is_stalled { app.advance() }
       handle_keys(edit app)
       ui.spacer()
       ui.canvas(height: :fixed(min_rows), (edit frame) => draw(edit frame, app, has_color))

@@ -26,7 +26,7 @@ fn Player.at_the_fete() -> Player {
 fn Player.frame(edit self) -> Frame {
   edit app = @app
   @session.render((edit provider) => with ui.View = edit provider {
-    show(edit app, has_color: true)
+    show(edit app, has_color: true, is_stalled: false)
   })
 }
 
