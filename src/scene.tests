@@ -392,3 +392,18 @@ test "with no colour, the tanks keep their shape, and the swell between them is 
     for _ in 0..10 { parade.advance() }
   }
 }
+
+// Whether all of this row of pixels has this colour.
+fn is_filled(slices: [Color], y: Int, color: Color) -> Bool {
+  slices[slices_per_pixel * y..][..slices_per_pixel].all(slice => slice == color)
+}
+
+test "with no colour, all 60 planks show at 30.75 s at the fête" {
+  var parade = Parade.new(Event.fete.lineup()), missing = List<Int>()
+  for _ in 0..615 { parade.advance() }
+  for column, slices in slices_on_terminal(parade, :no_color)[bridge_x(80)..][..60] {
+    if not is_filled(slices, 19 - parade.deck.level(column), :white) { missing.push(column + 1) }
+  }
+
+  expect missing == []
+}
