@@ -59,7 +59,21 @@ pub fn Picture.paint_down(edit self, x: Int, top: Int, end: Int, ink: Ink) {
   for y in top..end { @paint(x, y, ink) }
 }
 
+spec fn suits(ink: Ink, is_filled: Bool) -> Bool {
+  match ink {
+    :planks | :wet_planks | :boot | :wet_boot => is_filled
+    :sky | :cloud | :surface | :shallows | :water => not is_filled
+    else => true
+  }
+}
+
 fn Picture.cell(self, upper: Ink, lower: Ink) -> (Str, Style) {
+  // Without colour only the glyph is seen. A plank or a boot fills its half of the cell, whatever is
+  // in the other half, and the sky and the water never do.
+  claim if not @has_color {
+    suits(upper, is_filled: result.0 is "▀" | "█") and suits(lower, is_filled: result.0 is "▄" | "█")
+  }
+
   if upper.is_backdrop and lower.is_backdrop and lower is not :surface {
     // The line is at the very top of its cell, so that even without colour a wet deck is below it.
     return (if upper is :surface { "▔" } else { " " }, backdrop_style(upper))

@@ -407,3 +407,53 @@ test "with no colour, all 60 planks show at 30.75 s at the fête" {
 
   expect missing == []
 }
+
+// Returns the colour that an ink has on a white on black terminal with this palette.
+fn look_of(ink: Ink, palette: ColorSupport) -> Color {
+  var terminal = tui.Pane.new(2, 1, 0)
+  block = tui.Run { text: "█", style: tui.Style { color: ink.color() } }
+  _ = terminal.push(tui.format_runs([block], palette))
+  color = terminal.frame(0).runs()[0][0].style.color
+  if color is :usual { :white } else { color }
+}
+
+// Expects each plank at the height by which boots are judged, and each boot just above its plank.
+fn check_footing(parade: Parade, palette: ColorSupport) {
+  bridge = copy slices_on_terminal(parade, palette)[bridge_x(80)..][..60]
+  for column, slices in bridge {
+    level = parade.deck.level(column)
+    plank = look_of(if level < 0 { :wet_planks } else { :planks }, palette)
+    expect is_filled(slices, 19 - level, plank)
+  }
+
+  for at, unit in parade.procession.units {
+    for rank in 0..rank_count {
+      column = unit.rank_column(rank)
+      slices = bridge.get(column) else continue
+      boot = look_of(if parade.wet_ranks[at][rank] { :wet_boot } else { :boot }, palette)
+      expect is_filled(slices, 18 - parade.deck.level(column), boot)
+    }
+  }
+}
+
+test "on every kind of terminal, every plank and every boot on one shows, all through a crossing" {
+  var parade = Parade.new(each(Event.all).lineup())
+  palette = each(palettes)
+  while not parade.procession.has_crossed() {
+    for _ in 0..13 { parade.advance() }
+    check_footing(parade, palette)
+  }
+}
+
+test "every plank and every boot on one shows after any orders" (
+  event: Event,
+  orders: List<(u8, Order, u8)>,
+) {
+  var parade = Parade.new(event.lineup())
+  for _ in 0..400 { parade.advance() }
+  for (choice, order, ticks) in orders.first_items(6) {
+    parade.command(choice % parade.procession.units.size, order)
+    for _ in 0..ticks { parade.advance() }
+    for palette in palettes { check_footing(parade, palette) }
+  }
+}
