@@ -24,6 +24,7 @@
    over dry.
 10. Whenever I take the call and give no further order, none of the keeper's plans would have wet
     fewer boots in the next 9 seconds, and boots get wet in that time exactly if the call warned me.
+11. Every plank is seen at the height by which boots are judged, with or without colour.
 
 ## Other rules
 - Halting and marking time are two orders. A unit that marks time keeps stamping to the drum, and
@@ -59,6 +60,8 @@
   So does the title screen's parade. A terminal that keeps up never causes a wait.
 - Best scores last until the program ends. Nothing is saved.
 - A float's crew wear mustard trousers, which stand out from their boots and the sky.
+- With no colour, a boot shows as well as the plank that it stands on. Wet and dry planks look alike
+  there, and the waterline tells them apart.
 
 ### The swell
 - A crest is half a row above the still waterline, and a trough half a row below it. At the start,

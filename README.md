@@ -68,6 +68,9 @@ crashes, except in working out the card, where that's proved.
   deck is painted at the height by which the boots are judged, and looks wet just where it's below
   still water. Working out that height from the pontoons, and painting the water and the boots, are
   only tested.
+- **With no colour, each plank and boot that's painted fills its half of a character,** whatever is in
+  the other half, and the sky and the water never do. Putting those characters on the screen is only
+  tested.
 - **The swell never rises over a dry plank, or sinks below a wet one,** in the plank's column or the
   next on either side. Where a crest or a trough would do that, the water lies flat. Everywhere else
   between the banks the swell has its full shape, and moves a column toward the near bank every half
@@ -96,6 +99,8 @@ crashes, except in working out the card, where that's proved.
   A hurry stamps half as hard again as a march, and a unit stamps only on the pontoons beneath it.
 - The colours of every frame of whole crossings are read back, to check the planks and the wet boots
   against the water. The load that's shown under each tank is read back too, through whole crossings.
+- Every plank is seen at its height, and every boot on its plank, with full colour, 256 colours, 16
+  or none. That's read back at intervals through whole crossings, and after random orders.
 - The water is seen to begin at the swell's height with full colour, 256 colours or 16, and so is the
   dark part of each tank. With none, it's seen between the tanks. The swell is the same in a wider
   window, and the title screen has it too.

@@ -68,19 +68,16 @@ spec fn suits(ink: Ink, is_filled: Bool) -> Bool {
 }
 
 fn Picture.cell(self, upper: Ink, lower: Ink) -> (Str, Style) {
-  // Without colour only the glyph is seen. A plank or a boot fills its half of the cell, whatever is
-  // in the other half, and the sky and the water never do.
+  // Without colour only the glyph is seen. A plank or a boot fills its half of the cell, whatever
+  // is in the other half, and the sky and the water never do.
   claim if not @has_color {
-    suits(upper, is_filled: result.0 is "▀" | "█") and suits(lower, is_filled: result.0 is "▄" | "█")
+    suits(upper, is_filled: result.0 is "▀" | "█")
+      and suits(lower, is_filled: result.0 is "▄" | "█")
   }
 
   if upper.is_backdrop and lower.is_backdrop and lower is not :surface {
     // The line is at the very top of its cell, so that even without colour a wet deck is below it.
     return (if upper is :surface { "▔" } else { " " }, backdrop_style(upper))
-  }
-
-  if upper == lower {
-    return ("█", Style { color: upper.color(), background: upper.color() })
   }
 
   if upper.is_backdrop {
@@ -89,7 +86,11 @@ fn Picture.cell(self, upper: Ink, lower: Ink) -> (Str, Style) {
     return (glyph, Style { color: lower.color(), background: upper.color() })
   }
 
-  ("▀", Style { color: upper.color(), background: lower.color() })
+  // Without colour, the lower of two inks isn't seen. That gives most shapes their detail, but
+  // would make a hole of a plank or a boot.
+  is_solid =
+    upper == lower or (not @has_color and lower is :planks | :wet_planks | :boot | :wet_boot)
+  (if is_solid { "█" } else { "▀" }, Style { color: upper.color(), background: lower.color() })
 }
 
 fn backdrop_style(ink: Ink) -> Style { Style { color: Ink.navy.color(), background: ink.color() } }
