@@ -1,9 +1,6 @@
 # Notes
 
 ## Open questions about the spec
-- Is it all right that the swell lies flat beside a deck that's just at the waterline? A full crest
-  there would show a dry deck under water, and a full trough a wet deck above it. That breaks rule
-  3, and the swell mustn't change who gets wet, so the swell gives way.
 - Does "the first wet planks are seen at 30.7 s", in the ticket about stalls, mean the first that
   wet boots? With no orders, the Fête's deck first dips under at 22.65 s, where no boot is standing.
   I took it that way, since the deck mustn't change.
@@ -21,7 +18,7 @@
 8. Looking ahead changes nothing. The same orders at the same moments give the same crossing and
    marks, whether I give them by k or one by one, and the keeper never gives an order unasked.
 9. Pressing k once a second from the start, at any fixed point in the second, brings each parade
-   over dry.
+   over dry. An uneven beat carries no such promise.
 10. Whenever I take the call and give no further order, none of the keeper's plans would have wet
     fewer boots in the next 9 seconds, and boots get wet in that time exactly if the call warned me.
 11. Every plank is seen at the height by which boots are judged, with or without colour.
@@ -51,6 +48,7 @@
   place. There are no other warnings.
 - A whole rank gets wet together: 12 boots in a band, 10 in a float's crew and 8 among dancers.
 - The score can be below 0.
+- One lucky key may win a damp gold at the Village Fête, since it's the beginners' parade.
 - The two end pontoons are four times as buoyant as the rest, so the deck meets the banks gently.
 - A tank is drawn in the water with water beneath it, however far the deck swings. Its post gets
   longer or shorter to allow that, and a deck that's very deep hides it.

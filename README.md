@@ -45,7 +45,7 @@ A call is good for as long as it shows. The keeper judges it again 20 times a se
 at once if another plan has become drier. Its warning is always about taking it now.
 
 Pressing k at the same point in every second, from the start, brings every parade over dry. An uneven
-beat nearly always does. The card says how many calls you took, and they cost no marks. But the
+beat may not. The card says how many calls you took, and they cost no marks. But the
 keeper is cautious, and only wins gold at the Village Fête.
 
 ## What's proved
