@@ -30,7 +30,8 @@ If the terminal stops taking output, as over a stalled connection, the crossing 
 second at most, and then waits. It goes on by itself once the terminal takes output again. There are
 two limits. The game can't know about output that was accepted but not yet shown, so whatever the
 connection holds in its buffers adds to what you miss. And on a line that's merely slow, the game may
-skip frames, and may run slower.
+skip frames, and may run slower. Keys act on the crossing as it is, so while the screen is behind, k
+may take a newer call than the one that you see.
 
 ## The bridge keeper
 The keeper looks 9 seconds ahead. If a unit is going to get wet in that time with no further order,
