@@ -8,6 +8,7 @@ import extra/tui
 import ./board
 import ./card
 import ./game { Game }
+import ./title
 
 with Env = FakeEnv.new(),
   Log = FakeLog.new(),
@@ -33,8 +34,8 @@ test "the swell is drawn as a line only on a terminal with no colour" {
   Stdin.after(1s, "\r")
   Stdin.after(2s, "q")
   expect main() == 0
-  (title, some(board)) = Stdout.out.cut_bytes("Wet boots") else panic("no crossing began")
-  for drawn in [title, board] { expect drawn.contains("─") == (name == "NO_COLOR") }
+  (menu, some(crossing)) = Stdout.out.cut_bytes("Wet boots") else panic("no crossing began")
+  for drawn in [menu, crossing] { expect drawn.contains("─") == (name == "NO_COLOR") }
 }
 
 test "Ctrl-C isn't a success" {
@@ -97,23 +98,30 @@ fn is_shown(game: Game, screen: tui.Frame) -> Bool {
   frame.runs()[..22] == screen.runs()[..22]
 }
 
-// Starts the fête at once, gives no orders, and quits after this long.
-fn watch_the_fete(line: Line, length: Duration) -> List<Sight> {
+// Runs the program and quits after this long. Returns each screen that was seen, and when.
+fn screens_seen(line: Line, length: Duration) -> List<(Duration, tui.Frame)> {
   // Only the line may take time. While a tick is overdue the library polls for keys without
   // waiting, so a keyboard that always answered late would never be heard.
   sim.set_max_delay(0ms)
   Env.vars["TERM"] = "xterm-256color"
-  Stdin.after(0s, "\r")
   Stdin.after(length, "q")
   accepted = with Accepted = Recording { start: Clock.monotonic() }, Stdout = line {
     expect main() == 0
     Accepted.all()
   }
 
-  var terminal = tui.Pane.new(80, 24, 0), game = Game.new(:fete), sights = List<Sight>()
-  for (time, bytes) in accepted {
+  var terminal = tui.Pane.new(80, 24, 0)
+  accepted.map(((time, bytes)) => {
     _ = terminal.push(bytes)
-    screen = terminal.frame(0)
+    (time, terminal.frame(0))
+  })
+}
+
+// Starts the fête at once, gives no orders, and quits after this long.
+fn watch_the_fete(line: Line, length: Duration) -> List<Sight> {
+  Stdin.after(0s, "\r")
+  var game = Game.new(:fete), sights = List<Sight>()
+  for (time, screen) in screens_seen(line, length) {
     if not screen.text().contains("Wet boots") { continue }
     while not is_shown(game, screen) {
       expect not game.is_over()
@@ -147,6 +155,31 @@ test "a stall of 20 s hides none of the wetting at the fête" {
   ] {
     expect sights.last()?.text.contains(line) == true
   }
+}
+
+fn is_title_shown(app: App, screen: tui.Frame) -> Bool {
+  var frame = tui.Frame.new((80, 24))
+  title.draw(edit frame, app, has_color: true)
+
+  // The last row lists the keys.
+  frame.runs()[..23] == screen.runs()[..23]
+}
+
+test "the title screen's parade waits through a stall too, and then goes on" {
+  run_as_written()
+  var app = App.new(), times_shown = List<Duration>()
+  for (time, screen) in screens_seen(Line { stalls: [(15s, 35s)] }, 37s) {
+    // The screen that was refused arrives at 35 s, and quitting leaves a blank one.
+    if time <= 35s or not screen.text().contains("P A R A D E") { continue }
+    while not is_title_shown(app, screen) {
+      expect 50ms * app.demo.clock < time
+      app.advance()
+    }
+
+    times_shown.push(50ms * app.demo.clock)
+  }
+
+  expect 15s <= times_shown[0] <= 16s and times_shown.has(17s)
 }
 
 // In tenths of a second, how long the terminal works, and then how long it stalls.

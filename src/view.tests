@@ -158,16 +158,8 @@ test "the card sets the marks against the wet boots, and stays until r starts ag
   player.wait(1300)
   player.press("mhbts 1")
   screen = player.screen()
-  for line in [
-    "Tight ranks, of 50 ............   50",
-    "Steady marching, of 50 ........   50",
-    "Less wet boots ................   62",
-    "Score .........................   38",
-    "No rosette",
-  ] {
-    expect screen.contains(line)
-  }
-
+  check_card(screen, [50, 50, 62, 38])
+  expect screen.contains("No rosette")
   expect not screen.contains("Keeper") and not screen.contains("wet in")
   player.press("r")
   expect player.game().parade.clock == 0 and not player.screen().contains("CARD")
@@ -177,6 +169,56 @@ test "the card sets the marks against the wet boots, and stays until r starts ag
 fn Player.watch_to_the_card(edit self) -> Text {
   while not @game().is_over() { @app.advance() }
   @screen()
+}
+
+// Expects the card to have the two marks, the wet boots and the score, in that order.
+fn check_card(screen: Str, figures: [Int; 4]) {
+  for at, label in [
+    "Tight ranks, of 50 ............",
+    "Steady marching, of 50 ........",
+    "Less wet boots ................",
+    "Score .........................",
+  ] {
+    expect screen.contains(label + "{figures[at]}".pad_start(5))
+  }
+}
+
+test "just watching Market Day wins no rosette, and r starts it afresh" {
+  var player = Player.new()
+  player.press("{down}\r")
+  screen = player.watch_to_the_card()
+  expect deck.tick * player.game().parade.clock == 68s
+  check_card(screen, [50, 50, 120, -20])
+  expect screen.contains("No rosette. Bronze takes 40.")
+  expect screen.contains("“We could hear the squelching from here.”")
+
+  player.press("r")
+  expect player.game().event is :market_day and player.game().parade.clock == 0
+  expect player.orders() == List.filled(6, Order.march) and player.game().picked == 0
+}
+
+test "Esc leaves the card for the menu, where the parade has its score and is still chosen" {
+  var player = Player.new()
+  player.press("{up}\r")
+  check_card(player.watch_to_the_card(), [50, 50, 154, -54])
+  expect deck.tick * player.game().parade.clock == 82s
+
+  player.press(escape)
+  menu = player.screen()
+  [scored] = menu.lines().filter(line => line.contains("Best")) else panic("it isn't the only one")
+  expect scored.contains("Grand Carnival") and scored.ends_with("Best: -54")
+  player.press("\r")
+  expect player.game().event is :carnival and player.game().parade.clock == 0
+}
+
+test "breaking step from the start wins silver at the fête" {
+  var player = Player.at_the_fete()
+  player.press("1b2b3b4b5b")
+  screen = player.watch_to_the_card()
+  expect deck.tick * player.game().parade.clock == 67.8s
+  check_card(screen, [50, 15, 0, 65])
+  expect screen.contains("Silver rosette. Gold takes 75.")
+  expect screen.contains("“We had hoped to see more marching.”")
 }
 
 test "k gives the call to every unit that hasn't crossed, and counts only if it changes an order" {
@@ -224,6 +266,25 @@ test "the parade waits while the window is too small" {
   expect player.game().parade.clock == 0
   player.press("q")
   expect player.session.has_quit()
+}
+
+test "a window that's too small ignores the keys, and the pause is just as it was afterwards" {
+  var player = Player.at_the_fete()
+  player.wait(200)
+  player.press(" ")
+  before = player.frame().runs()
+  player.session.resize((79, 24))
+  expect player.screen().trim()
+    == "The parade is waiting for a window of 80 by 24. Press q to quit."
+  player.press("2s {escape}")
+  player.session.resize((80, 24))
+  expect player.frame().runs() == before and player.game().is_paused
+}
+
+test "the menu comes round from the last parade to the first" {
+  var player = Player.new()
+  player.press("{down.repeat(3)}\r")
+  expect player.game().event is :fete
 }
 
 test "the title screen starts any parade, and Esc goes back to it" {
