@@ -1,17 +1,6 @@
+import ./crossings { Playable }
 import ./programme { Event }
 import ./units { Order }
-
-// Takes the whole parade over under one order.
-fn finished(event: Event, order: Order) -> Game {
-  var game = Game.new(event)
-  for at in 0..event.lineup().size {
-    game.pick(at)
-    game.command(order)
-  }
-
-  while not game.is_over() { game.advance() }
-  game
-}
 
 // Reads the number at the end of the line that has this label.
 fn figure(frame: Frame, label: Str) -> Int {
@@ -22,7 +11,7 @@ fn figure(frame: Frame, label: Str) -> Int {
 
 test "the card shows each mark on its own line, and takes the wet boots from their sum" {
   (order, steady) = each((Order.march, 50), (Order.hurry, 20), (Order.break_step, 15))
-  game = finished(each(Event.all), order)
+  game = Game.new(each(Event.all)).crossed_under(order)
   var frame = Frame.new((80, 24)), wet_boots = 0
   draw(edit frame, game)
   for at, unit in game.parade.procession.units {
@@ -39,7 +28,7 @@ test "the card shows each mark on its own line, and takes the wet boots from the
 
 test "the score can be below 0" {
   var frame = Frame.new((80, 24))
-  draw(edit frame, finished(:carnival, :march))
+  draw(edit frame, Game.new(:carnival).crossed_under(:march))
   expect figure(frame, "Score") < 0
 }
 

@@ -1,17 +1,12 @@
+import ./crossings { Playable, parade_at }
 import ./programme { Event }
 import ./units { Order }
 
-fn watched(event: Event, ticks: Int) -> Parade {
-  var parade = Parade.new(event.lineup())
-  for _ in 0..ticks { parade.advance() }
-  parade
-}
-
 test "a wetting is forecast from exactly 9 seconds before, and the time is rounded up" {
   // The float's crew get wet at 30.7 s.
-  expect watched(:fete, 613).wet_boots() == 0 and watched(:fete, 614).wet_boots_in(2) == 10
-  expect [433, 434, 453, 454, 593, 594, 613].map(tick => seconds_until_wet(watched(:fete, tick))[2])
-    == [none, 9, 9, 8, 2, 1, 1]
+  expect parade_at(:fete, 30.65s).wet_boots() == 0 and parade_at(:fete, 30.7s).wet_boots_in(2) == 10
+  times = [21.65s, 21.7s, 22.65s, 22.7s, 29.65s, 29.7s, 30.65s]
+  expect times.map(time => seconds_until_wet(parade_at(:fete, time))[2]) == [none, 9, 9, 8, 2, 1, 1]
 }
 
 // Plays on with no orders, a second at a time, and expects each unit to get wetter when it was said
@@ -20,7 +15,7 @@ fn check_comes_true(take parade: Parade) {
   said = seconds_until_wet(parade)
   boots = List.filled_by(said.size, at => parade.wet_boots_in(at))
   for second in 1..=9 {
-    for _ in 0..20 { parade.advance() }
+    parade.play_for(1s)
     for at, forecast in said {
       expect (parade.wet_boots_in(at) > boots[at]) == (forecast is some(due) and due <= second)
     }
@@ -31,14 +26,14 @@ test "the forecast comes true all through a crossing" {
   var parade = Parade.new(each(Event.all).lineup())
   while not parade.procession.has_crossed() {
     check_comes_true(parade)
-    for _ in 0..17 { parade.advance() }
+    parade.play_for(850ms)
   }
 }
 
 test "the forecast comes true after any orders" (event: Event, orders: List<(u8, Order, u8)>) {
-  var parade = watched(event, 400)
+  var parade = parade_at(event, 20s)
   for (choice, order, ticks) in orders.first_items(8) {
-    for _ in 0..ticks { parade.advance() }
+    parade.play_for(50ms * ticks)
     parade.command(choice % event.lineup().size, order)
     check_comes_true(parade)
   }

@@ -1,30 +1,28 @@
-// Returns how many ticks it takes, with no orders, until the crossing is over.
-fn Game.watch_to_the_end(edit self) -> Int {
-  while not @is_over() { @advance() }
-  @parade.clock
-}
+import ./crossings { Playable, game_at }
 
 test "the crossing ends on the tick that the last unit's rear reaches the far bank" {
   // The last rear starts 62 m, 76 m or 104 m from the bridge, and marches 10 cm in each tick.
   (event, ticks) = each((Event.fete, 1220), (Event.market_day, 1360), (Event.carnival, 1640))
   var game = Game.new(event)
-  expect game.watch_to_the_end() == ticks
+  game.play_to_the_end()
+  expect game.parade.clock == ticks
   expect game.parade.procession.units.last()?.rear() == 6000
 }
 
 test "a unit that halts with its rear on the deck keeps the crossing open" {
-  var game = Game.new(:fete)
-  for _ in 0..1219 { game.advance() }
+  var game = game_at(:fete, 60.95s)
   game.command(:halt)
-  for _ in 0..100 { game.advance() }
+  game.play_for(5s)
   expect not game.is_over()
   game.command(:march)
-  expect game.watch_to_the_end() == 1320
+  game.play_to_the_end()
+  expect 50ms * game.parade.clock == 66s
 }
 
 test "time stops once the crossing is over" {
   var game = Game.new(:fete)
-  ticks = game.watch_to_the_end()
+  game.play_to_the_end()
+  ticks = game.parade.clock
   game.advance()
   expect game.parade.clock == ticks
 }
@@ -32,7 +30,7 @@ test "time stops once the crossing is over" {
 test "only a unit that can take orders is ever picked" {
   var game = Game.new(:fete)
   game.pick(1)
-  for _ in 0..749 { game.advance() }
+  game.play_for(37.45s)
 
   // The leader's front is on the far bank, but its rear isn't.
   game.pick(0)
@@ -41,7 +39,7 @@ test "only a unit that can take orders is ever picked" {
   expect game.picked == 1
   game.pick(each(-1, 0, 5))
   expect game.picked == 1
-  _ = game.watch_to_the_end()
+  game.play_to_the_end()
   expect game.picked == 4
 }
 
@@ -85,10 +83,9 @@ test "taking the call at any fixed point in each second brings every parade over
 }
 
 test "taking the call at 21.5 s at the fête changes no order, and wets nobody" {
-  var game = Game.new(:fete)
-  for _ in 0..430 { game.advance() }
+  var game = game_at(:fete, 21.5s)
   game.take_call()
-  for _ in 0..180 { game.advance() }
+  game.play_for(9s)
   expect game.parade.wet_boots() == 0
   expect game.calls_taken == 0 and game.parade.procession.units.all(unit => unit.order is :march)
 }
@@ -132,7 +129,7 @@ test "at the fête, only two of the keeper's calls change anything" {
     before = copy game.parade.procession.units
     game.take_call()
     if game.parade.procession.units != before { taken.push("{game.parade.clock / 20} {game.call}") }
-    for _ in 0..20 { game.advance() }
+    game.play_for(1s)
   }
 
   expect taken == ["17 All break step.", "42 All march."]
@@ -146,8 +143,7 @@ test "a crossing is the same with the keeper as it is with the same orders given
   unit_count = event.lineup().size
   for (own_order, ticks) in steps.first_items(12) {
     if own_order is some((choice, order)) {
-      game.pick(choice % unit_count)
-      game.command(order)
+      game.give_order(choice % unit_count, order)
       alone.command(game.picked, order)
     } else {
       game.take_call()

@@ -1,17 +1,28 @@
+import ./crossings { Playable }
 import ./units { Kind }
 
+// A procession and its judges, with no deck.
 type Crossing { procession: Procession, judges: Judges = Judges.new() }
 
-fn two_bands() -> Crossing { Crossing { procession: Procession.new([:band, :band]) } }
-
-fn Crossing.run(edit self, first: Order, second: Order, ticks: Int) {
-  @procession.command(0, first)
-  @procession.command(1, second)
-  for _ in 0..ticks {
+Crossing is Playable {
+  fn play_tick(edit self) {
     before = copy @procession
     @procession.advance()
     @judges.watch(before, @procession)
   }
+
+  fn give_order(edit self, at: Size, order: Order) { @procession.command(at, order) }
+  fn unit_count(self) -> Size { @procession.units.size }
+  fn has_ended(self) -> Bool { @procession.has_crossed() }
+}
+
+fn two_bands() -> Crossing { Crossing { procession: Procession.new([:band, :band]) } }
+
+// Gives each of the two bands its order, and plays on.
+fn Crossing.play_under(edit self, first: Order, second: Order, time: Duration) {
+  @give_order(0, first)
+  @give_order(1, second)
+  @play_for(time)
 }
 
 fn Crossing.marks(self) -> (Int, Int) {
@@ -20,7 +31,7 @@ fn Crossing.marks(self) -> (Int, Int) {
 }
 
 fn Crossing.finish(edit self, order: Order) -> (Int, Int) {
-  @run(order, order, 1500)
+  @play_under(order, order, 75s)
   @marks()
 }
 
@@ -34,9 +45,9 @@ test "a close, steady march earns every mark, and other gaits earn less" {
 }
 
 test "a wider gap earns less, and a wait on the bank isn't a fault" {
-  marks = [10, 60, 110, 300].map(wait => {
+  marks = [500ms, 3s, 5.5s, 15s].map(wait => {
     var crossing = two_bands()
-    crossing.run(:march, :halt, wait)
+    crossing.play_under(:march, :halt, wait)
     crossing.finish(:march)
   })
 
@@ -46,8 +57,8 @@ test "a wider gap earns less, and a wait on the bank isn't a fault" {
 test "halting on the bridge costs more than marking time" {
   marks = [Order.mark_time, Order.halt].map(order => {
     var crossing = two_bands()
-    crossing.run(:march, :march, 300)
-    crossing.run(order, order, 240)
+    crossing.play_under(:march, :march, 15s)
+    crossing.play_under(order, order, 12s)
     crossing.finish(:march)
   })
 
@@ -57,14 +68,14 @@ test "halting on the bridge costs more than marking time" {
 // Returns what one more tick under these orders adds to the credits and the faults.
 fn Crossing.next_tick(edit self, first: Order, second: Order) -> (Int, Int, Int) {
   @judges = Judges.new()
-  @run(first, second, 1)
+  @play_under(first, second, 50ms)
   (@judges.tight_credit, @judges.steady_credit, @judges.faults)
 }
 
 test "being held up costs 15% of a march, as marking time does" {
   var crossing = two_bands()
-  crossing.run(:march, :march, 300)
-  crossing.run(:mark_time, :march, 10)
+  crossing.play_under(:march, :march, 15s)
+  crossing.play_under(:mark_time, :march, 500ms)
   order = each(Order.march, Order.hurry, Order.break_step, Order.mark_time)
   expect crossing.next_tick(:mark_time, order) == (0, 0, 150 + 150)
   expect crossing.next_tick(:halt, order) == (0, 0, 500 + 150)
@@ -76,14 +87,14 @@ test "standing is a fault while any part of the unit is on the bridge" {
     each((-10, false), (0, false), (10, true), (6000, true), (6010, true), (6890, true))
   (order, cost) = each((Order.halt, 500), (Order.mark_time, 150))
   var crossing = two_bands()
-  crossing.run(:march, :halt, (front + 600) / 10)
+  crossing.play_under(:march, :halt, 50ms * ((front + 600) / 10))
   expect crossing.procession.units[0].front == front
   expect crossing.next_tick(order, :halt) == (0, 0, if is_fault { cost } else { 0 })
 }
 
 test "a unit that stands earns nothing while another moves" {
   var crossing = two_bands()
-  crossing.run(:march, :march, 300)
+  crossing.play_under(:march, :march, 15s)
   expect crossing.next_tick(:march, :halt) == (0, 1000, 500)
   expect crossing.next_tick(:halt, :march) == (1000, 1000, 500)
 }
@@ -136,11 +147,11 @@ test "the marks agree with a plain tally, whatever the orders" (
 
 test "standing about never raises a mark, or takes one below 0" {
   var crossing = two_bands()
-  crossing.run(:break_step, :break_step, 400)
+  crossing.play_under(:break_step, :break_step, 20s)
   order = each(Order.mark_time, Order.halt)
   for _ in 0..100 {
     (tight, steady) = crossing.marks()
-    crossing.run(order, order, 20)
+    crossing.play_under(order, order, 1s)
     expect crossing.marks().0 == tight and crossing.marks().1 <= steady
   }
 

@@ -1,29 +1,24 @@
+import ./crossings { Playable, game_at, parade_at }
 import ./game { Game }
 import ./programme { Event }
 
-fn watched(event: Event, seconds: Int) -> Parade {
-  var parade = Parade.new(event.lineup())
-  for _ in 0..20 * seconds { parade.advance() }
-  parade
-}
-
-fn called(event: Event, seconds: Int) -> Text { "{call(watched(event, seconds))}" }
+fn called(event: Event, time: Duration) -> Text { "{call(parade_at(event, time))}" }
 
 test called {
-  :fete, 0        => "All march."
-  :fete, 16       => "All march."
-  :fete, 17       => "All break step."
-  :fete, 18       => "Halt 3 and all behind. The rest break step."
-  :fete, 22       => "All break step."
-  :market_day, 26 => "Halt 3 and all behind. The rest break step. Some will get wet."
-  :market_day, 38 => "All break step."
+  :fete, 0s        => "All march."
+  :fete, 16s       => "All march."
+  :fete, 17s       => "All break step."
+  :fete, 18s       => "Halt 3 and all behind. The rest break step."
+  :fete, 22s       => "All break step."
+  :market_day, 26s => "Halt 3 and all behind. The rest break step. Some will get wet."
+  :market_day, 38s => "All break step."
 }
 
 test "each float has a plan, rearmost first, while a unit ahead of it hasn't crossed" {
   // Unit 2 has crossed at 43 s, unit 4 at 55.5 s and unit 7 at 75 s.
-  (seconds, halts) = each((42, "8 6 5 3"), (43, "8 6 5"), (56, "8 6"), (74, "8"), (75, ""))
+  (time, halts) = each((42s, "8 6 5 3"), (43s, "8 6 5"), (56s, "8 6"), (74s, "8"), (75s, ""))
   expected: List<Plan> = [:all_march, :all_break_step]
-  expect plans(watched(:carnival, seconds).procession.units)
+  expect plans(parade_at(:carnival, time).procession.units)
     == expected + halts.words().filter_map(number => number.to_int()).map(n => :halt_from(n - 1))
 }
 
@@ -96,7 +91,7 @@ test "the call agrees with a plain model all through a crossing" {
   var parade = Parade.new(each(Event.all).lineup())
   while not parade.procession.has_crossed() {
     check_call(parade)
-    for _ in 0..20 { parade.advance() }
+    parade.play_for(1s)
   }
 }
 
@@ -104,10 +99,10 @@ test "the call agrees with a plain model after any orders" (
   event: Event,
   orders: List<(u8, Order, u8)>,
 ) {
-  var parade = watched(event, 20)
+  var parade = parade_at(event, 20s)
   for (choice, order, ticks) in orders.first_items(6) {
     parade.command(choice % event.lineup().size, order)
-    for _ in 0..ticks { parade.advance() }
+    parade.play_for(50ms * ticks)
     check_call(parade)
   }
 }
@@ -126,12 +121,10 @@ test "whenever the call is taken, no plan is drier, and boots get wet just if it
   event: Event,
   orders: List<(u8, Order, u8)>,
 ) {
-  var game = Game.new(event)
-  for _ in 0..400 { game.advance() }
+  var game = game_at(event, 20s)
   for (choice, order, ticks) in orders.first_items(6) {
-    for _ in 0..ticks { game.advance() }
-    game.pick(choice % event.lineup().size)
-    game.command(order)
+    game.play_for(50ms * ticks)
+    game.give_order(choice % event.lineup().size, order)
     check_taking_the_call(game)
   }
 }

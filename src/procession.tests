@@ -1,6 +1,4 @@
-fn Procession.run(edit self, ticks: Int) {
-  for _ in 0..ticks { @advance() }
-}
+import ./crossings { Playable }
 
 test "the units form up on the near bank, two metres apart" {
   procession = Procession.new([:band, :float, :dancers])
@@ -12,7 +10,7 @@ test "each order has its own pace" {
   distances = Order.all.map(order => {
     var procession = Procession.new([:band])
     procession.command(0, order)
-    procession.run(100)
+    procession.play_for(5s)
     procession.units[0].front - starting_line
   })
 
@@ -24,22 +22,22 @@ test "units that hurry queue up behind one that has stopped, and follow when it 
   procession.command(0, each(Order.halt, Order.mark_time))
   procession.command(1, :hurry)
   procession.command(2, :hurry)
-  procession.run(200)
+  procession.play_for(10s)
   expect procession.units.map(unit => unit.front) == [-600, -1900, -2900]
 
   procession.command(0, :march)
-  procession.run(10)
+  procession.play_for(500ms)
   expect procession.units.map(unit => unit.front) == [-500, -1800, -2800]
 }
 
 test "a unit that has crossed marches on, whatever it's told" {
   var procession = Procession.new([:band, :band])
   procession.command(0, :hurry)
-  procession.run(469)
+  procession.play_for(23.45s)
   procession.command(0, :halt)
   expect procession.units[0].has_crossed() and procession.units[0].order == :march
   expect not procession.has_crossed()
-  procession.run(400)
+  procession.play_for(20s)
   expect procession.has_crossed()
 }
 
@@ -60,9 +58,9 @@ test "an order stands until the unit has crossed, even while it's held up" {
   var procession = Procession.new([:band, :band])
   procession.command(0, :break_step)
   procession.command(1, :hurry)
-  procession.run(833)
+  procession.play_for(41.65s)
   expect procession.gap_ahead(1) == 100
   expect procession.units.map(unit => unit.order) == [:break_step, :hurry]
-  procession.run(1)
+  procession.advance()
   expect procession.units.map(unit => unit.order) == [:march, :hurry]
 }
