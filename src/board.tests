@@ -1,4 +1,5 @@
 import extra/tui { Color }
+import ./crossings { Playable, game_at }
 import ./programme { Event }
 import ./units { Order, Unit }
 
@@ -21,10 +22,6 @@ fn text_at(frame: Frame, column: Int, row: Int, width: Int) -> Text {
   text.trim()
 }
 
-fn Game.wait(edit self, ticks: Int) {
-  for _ in 0..ticks { @advance() }
-}
-
 // Works out a pontoon's load from the rule alone, a centimetre at a time.
 fn kilograms_above(pontoon: Int, units: [Unit]) -> F64 {
   var total = 0.0
@@ -44,7 +41,7 @@ test "the figure under each tank is the weight that's above it, all through a cr
   var game = Game.new(each(Event.all))
   columns = each(80, 133)
   while not game.is_over() {
-    game.wait(13)
+    game.play_for(650ms)
     frame = drawn(game, columns)
     for pontoon in 0..12 {
       figure = text_at(frame, scene.bridge_x(columns) + 5 * pontoon + 1, loads_row, 3)
@@ -57,8 +54,7 @@ test "the figure under each tank is the weight that's above it, all through a cr
 }
 
 test "a full bridge shows a load on every pontoon" {
-  var game = Game.new(:carnival)
-  game.wait(670)
+  var game = game_at(:carnival, 33.5s)
   expect text_at(drawn(game), 0, loads_row, 80)
     == "Load, tonnes   1.4  2.3  1.8  0.5  0.7  1.4  2.3  1.8  0.3  0.4  0.4  0.7"
 }
@@ -68,7 +64,7 @@ test "below the units' tags, the board shows the scene just as it's painted" {
   var game = Game.new(:carnival)
   columns = each(80, 133)
   while not game.is_over() {
-    game.wait(13)
+    game.play_for(650ms)
     var alone = Frame.new((columns, scene.rows))
     scene.draw(game.parade, columns, has_color: true).put(edit alone, 0)
     expect drawn(game, columns).runs()[3..15] == alone.runs()[2..]
@@ -76,25 +72,33 @@ test "below the units' tags, the board shows the scene just as it's painted" {
 }
 
 test "the heading has the marks and the wet boots so far" {
-  var game = Game.new(:fete)
-  game.wait(360)
+  var game = game_at(:fete, 18s)
   expect text_at(drawn(game), 0, 0, 80).words().list().join(" ")
     == "Village Fête Tight ranks 5 Steady marching 9 Wet boots 0"
-  game.wait(860)
+  game.play_for(43s)
   expect text_at(drawn(game), 0, 0, 80).ends_with("Wet boots 62")
 }
 
-test "each unit's panel has its order, its gap, and its weight or its wet boots" {
-  var game = Game.new(:fete)
-  game.wait(800)
-  game.pick(4)
-  game.command(:halt)
-  game.wait(45)
-  frame = drawn(game)
-  panels = [55, 45, 35, 25, 15].map(column => {
-    [0, 1, 2, 3].map(line => text_at(frame, column, panels_row + line, panel_width)).join("/")
+// Returns this line of each unit's panel, the leader's first.
+fn panel_lines(game: Game, line: Int) -> List<Text> {
+  // The panels are 10 columns each, and are centred on a screen of 80, with the leader's on the
+  // right.
+  (frame, right_edge) = (drawn(game), (80 + 10 * game.unit_count()) / 2)
+  List.filled_by(game.unit_count(), at => {
+    text_at(frame, right_edge - 10 * (at + 1), panels_row + line, 10)
   })
+}
 
+fn gaps(game: Game) -> List<Text> { panel_lines(game, 2) }
+
+fn forecasts(game: Game) -> List<Text> { panel_lines(game, 4) }
+
+test "each unit's panel has its order, its gap, and its weight or its wet boots" {
+  var game = game_at(:fete, 40s)
+  game.give_order(4, :halt)
+  game.play_for(2.25s)
+  lines = [0, 1, 2, 3].map(line => panel_lines(game, line))
+  panels = List.filled_by(5, at => lines.map(line => line[at]).join("/"))
   expect panels == [
     "1 Band/across//1.2 t",
     "2 Dancers/march/gap 2 m/8 wet",
@@ -104,19 +108,14 @@ test "each unit's panel has its order, its gap, and its weight or its wet boots"
   ]
 }
 
-// Returns the line of a unit's panel that's about its gap, on a screen of 80 columns.
-fn gap_line(frame: Frame, unit_count: Int, at: Int) -> Text {
-  text_at(frame, 30 + 5 * unit_count - 10 * at, panels_row + 2, panel_width)
-}
-
 test "a unit is no longer shown as held up once the one ahead marches on" {
   var game = Game.new(:fete)
   game.command(:mark_time)
-  game.wait(20)
-  expect gap_line(drawn(game), 5, 1) == "held up"
+  game.play_for(1s)
+  expect gaps(game)[1] == "held up"
   game.command(:march)
-  game.wait(200)
-  expect gap_line(drawn(game), 5, 1) == "gap 1 m"
+  game.play_for(10s)
+  expect gaps(game)[1] == "gap 1 m"
 }
 
 test "under any orders, the units shown as held up are those that then fall short of their pace" (
@@ -125,58 +124,43 @@ test "under any orders, the units shown as held up are those that then fall shor
 ) {
   var game = Game.new(event)
   for (choice, order, ticks) in orders.first_items(12) {
-    game.wait(ticks)
-    game.pick(choice % event.lineup().size)
-    game.command(order)
+    game.play_for(50ms * ticks)
+    game.give_order(choice % event.lineup().size, order)
     if game.is_over() { break }
-    (frame, before) = (drawn(game), copy game.parade.procession.units)
+    (shown, before) = (gaps(game), copy game.parade.procession.units)
     game.advance()
     for at, unit in before {
       if unit.has_crossed() { continue }
       is_short = game.parade.procession.units[at].front - unit.front < unit.order.pace
-      expect (gap_line(frame, before.size, at) == "held up") == is_short
+      expect (shown[at] == "held up") == is_short
     }
   }
 }
 
-// Returns this line of each unit's panel, the leader's first, on a screen of 80 columns.
-fn panel_lines(game: Game, line: Int) -> List<Text> {
-  (frame, unit_count) = (drawn(game), game.parade.procession.units.size)
-  List.filled_by(unit_count, at => {
-    text_at(frame, 30 + 5 * unit_count - 10 * at, panels_row + line, panel_width)
-  })
-}
-
-fn forecasts(game: Game) -> List<Text> { panel_lines(game, 4) }
-
 test "the panels say who will get wet at the fête, and when" {
-  var game = Game.new(:fete)
-  game.wait(420)
+  var game = game_at(:fete, 21s)
   expect forecasts(game) == ["", "", "", "", ""]
-  game.wait(20)
+  game.play_for(1s)
   expect forecasts(game) == ["", "", "wet in 9s", "", ""]
-  game.wait(160)
+  game.play_for(8s)
   expect forecasts(game) == ["", "wet in 8s", "wet in 1s", "wet in 5s", ""]
 }
 
 test "during a pause, the forecast follows each order at once" {
-  var game = Game.new(:fete)
-  game.wait(440)
+  var game = game_at(:fete, 22s)
   game.toggle_pause()
-  game.pick(4)
-  game.command(:break_step)
+  game.give_order(4, :break_step)
   expect forecasts(game) == ["", "", "", "", ""]
   game.command(:march)
   expect forecasts(game) == ["", "", "wet in 9s", "", ""]
-  game.pick(2)
-  game.command(:halt)
+  game.give_order(2, :halt)
   expect forecasts(game)[2] == "wet in 3s"
 }
 
 test "each of eight panels shows its own unit's forecast, all through a crossing" {
   var game = Game.new(:carnival)
   while not game.is_over() {
-    game.wait(13)
+    game.play_for(650ms)
     expect forecasts(game) == forecast.seconds_until_wet(game.parade).map(due => {
       if due is some(seconds) { "wet in {seconds}s" } else { "" }
     })
@@ -184,8 +168,7 @@ test "each of eight panels shows its own unit's forecast, all through a crossing
 }
 
 test "a unit's wet boots stay in view beside its forecast" {
-  var game = Game.new(:market_day)
-  game.wait(520)
+  var game = game_at(:market_day, 26s)
   expect panel_lines(game, 3)[2..5] == ["10 wet", "20 wet", "1.2 t"]
   expect forecasts(game)[2..5] == ["wet in 2s", "wet in 8s", "wet in 9s"]
 }
@@ -212,11 +195,7 @@ test "the call at the fête is faint until the keeper wants another order, at a 
   }
 }
 
-fn fete_call_at(time: Duration) -> (Text, Bool) {
-  var game = Game.new(:fete)
-  game.wait(time.ms() / 50)
-  shown_call(game)
-}
+fn fete_call_at(time: Duration) -> (Text, Bool) { shown_call(game_at(:fete, time)) }
 
 test fete_call_at {
   16.95s => ("All march.", false)
@@ -235,15 +214,13 @@ test fete_call_at {
 }
 
 test "a call gains its warning in the middle of a second, when no plan is drier" {
-  var game = Game.new(:fete)
-  game.wait(each(434..439))
+  game = game_at(:fete, each(21.7s, 21.75s, 21.8s, 21.85s, 21.9s))
   expect shown_call(game) == ("All march. Some will get wet.", false)
   expect forecasts(game) == ["", "", "wet in 9s", "", ""]
 }
 
 test "a call that's made in the middle of a second can be taken during a pause" {
-  var game = Game.new(:fete)
-  game.wait(476)
+  var game = game_at(:fete, 23.8s)
   game.toggle_pause()
   game.take_call()
   expect panel_lines(game, 1) == ["break", "break", "halt", "halt", "halt"]
@@ -251,28 +228,24 @@ test "a call that's made in the middle of a second can be taken during a pause" 
 }
 
 test "the call stays through a pause and any orders, and is faint just while they all match it" {
-  var game = Game.new(:fete)
-  game.wait(440)
+  var game = game_at(:fete, 22s)
   game.toggle_pause()
   for (at, order) in [(4, Order.break_step), (4, :march), (2, :halt)] {
-    game.pick(at)
-    game.command(order)
-    game.wait(20)
+    game.give_order(at, order)
+    game.play_for(1s)
     expect shown_call(game) == ("All break step.", true)
   }
 
   for at in 0..5 {
     expect shown_call(game).1
-    game.pick(at)
-    game.command(:break_step)
+    game.give_order(at, :break_step)
   }
 
   expect shown_call(game) == ("All break step.", false)
 }
 
 test "the longest call fits, and hides neither the gauge nor a notice" {
-  var game = Game.new(:market_day)
-  game.wait(530)
+  var game = game_at(:market_day, 26.5s)
   longest = "Halt 3 and all behind. The rest break step. Some will get wet."
   expect shown_call(game).0 == longest
   expect text_at(drawn(game), 0, ripple_row, 80) == "Ripple ■■■■■■■■■■··  The deck is under water!"
@@ -299,8 +272,7 @@ test "water on any part of the deck is warned of, and nothing else is" {
 }
 
 test "each unit's tag is over its middle" {
-  var game = Game.new(:fete)
-  game.wait(360)
+  var game = game_at(:fete, 18s)
 
   // The band is from 21 m to 30 m along the bridge, which starts in column 15.
   expect text_at(drawn(game), 15 + 21, tags_row, 9) == "1 march"
@@ -309,7 +281,7 @@ test "each unit's tag is over its middle" {
 test "the gauge is green until it's half full, which is when the ripple is strong" {
   var game = Game.new(:fete)
   for _ in 0..100 {
-    game.wait(5)
+    game.play_for(250ms)
     runs = drawn(game).runs()[ripple_row]
     bar = runs.first_where(run => run.text.contains("■")) else continue
     is_strong = game.parade.deck.ripple >= 80.0

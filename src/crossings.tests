@@ -29,11 +29,14 @@ pub trait Playable {
   has_ended(self) -> Bool
 }
 
-// Plays on for this long, which has to be a whole number of ticks.
-pub fn Playable.play_for(edit self, time: Duration) {
+pub fn ticks_in(time: Duration) -> Int {
   require time.ms() % deck.tick.ms() == 0
 
-  for _ in 0..time.ms() / deck.tick.ms() { @play_tick() }
+  time.ms() / deck.tick.ms()
+}
+
+pub fn Playable.play_for(edit self, time: Duration) {
+  for _ in 0..ticks_in(time) { @play_tick() }
 }
 
 pub fn Playable.play_to_the_end(edit self) {

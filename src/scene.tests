@@ -1,5 +1,6 @@
 import colors { ColorSupport }
 import extra/tui { Color, Frame }
+import ./crossings { Playable, parade_at }
 import ./programme { Event }
 import ./units { Kind, Order }
 
@@ -91,7 +92,7 @@ test "boots get wet exactly where the deck is drawn below the waterline" {
   set_time_limit(120s)
   var parade = Parade.new(each(Event.all).lineup())
   order = each(Order.march, Order.hurry, Order.break_step)
-  for at in 0..parade.procession.units.size { parade.command(at, order) }
+  parade.order_all(order)
   while not parade.procession.has_crossed() { advance_and_check(edit parade, 80) }
   if order is :march { expect parade.wet_boots() > 0 }
 }
@@ -107,11 +108,10 @@ test "the same holds on a wide screen, for floats that jam the bridge" {
 }
 
 test "the same holds under any orders" (event: Event, orders: List<(u8, Order, u8)>) {
-  var parade = Parade.new(event.lineup())
-  for _ in 0..500 { parade.advance() }
+  var parade = parade_at(event, 25s)
   for (choice, order, ticks) in orders.first_items(8) {
     parade.command(choice % parade.procession.units.size, order)
-    for _ in 0..ticks { parade.advance() }
+    parade.play_for(50ms * ticks)
     advance_and_check(edit parade, 80)
   }
 }
@@ -150,7 +150,7 @@ test "an empty tank is a round drum on a post, and is dark from the swell's surf
 test "each tank hangs from the roadway into the water, is dark there, and has water beneath it" {
   var parade = Parade.new(each(Event.all).lineup())
   while not parade.procession.has_crossed() {
-    for _ in 0..7 { parade.advance() }
+    parade.play_for(350ms)
     screen = colors_on_screen(parade, 80)
     for pontoon in 0..12 {
       pixels = screen[bridge_x(80) + 5 * pontoon + 2]
@@ -275,7 +275,7 @@ test "on every kind of terminal, the air seen under the deck is its height less 
       expect end_of_air(slices, below) == slices_per_pixel * (below + level - rise)
     }
 
-    for _ in 0..37 { parade.advance() }
+    parade.play_for(1.85s)
   }
 }
 
@@ -308,10 +308,9 @@ test "the ranks are evenly spaced, except that a float's crew walk ahead of its 
 
 test "a float's crew have trousers that stand out from their boots and the sky, wet or dry" {
   // At 14 s the float is on the near bank, and at 42 s all of its crew are wet.
-  (ticks, wet_boots) = each((280, 0), (840, 30))
+  (time, wet_boots) = each((14s, 0), (42s, 30))
   palette = each(palettes[..3])
-  var parade = Parade.new(Event.fete.lineup())
-  for _ in 0..ticks { parade.advance() }
+  var parade = parade_at(:fete, time)
   expect parade.wet_boots_in(2) == wet_boots
 
   // This is long enough to see each knee up and down.
@@ -340,7 +339,7 @@ test "the swell never shows on a bank" {
       if not 0 <= x - bridge_x(width) < 60 { expect pixels[13..] == bank }
     }
 
-    for _ in 0..10 { parade.advance() }
+    parade.play_for(500ms)
   }
 }
 
@@ -367,7 +366,7 @@ test "with 16 colours too, the water and the tanks' dark parts follow the swell 
       expect surface == 20 - expected_rise(parade, column)
     }
 
-    for _ in 0..10 { parade.advance() }
+    parade.play_for(500ms)
   }
 }
 
@@ -389,7 +388,7 @@ test "with no colour, the tanks keep their shape, and the swell between them is 
       }
     }
 
-    for _ in 0..10 { parade.advance() }
+    parade.play_for(500ms)
   }
 }
 
@@ -399,8 +398,8 @@ fn is_filled(slices: [Color], y: Int, color: Color) -> Bool {
 }
 
 test "with no colour, all 60 planks show at 30.75 s at the fête" {
-  var parade = Parade.new(Event.fete.lineup()), missing = List<Int>()
-  for _ in 0..615 { parade.advance() }
+  parade = parade_at(:fete, 30.75s)
+  var missing = List<Int>()
   for column, slices in slices_on_terminal(parade, :no_color)[bridge_x(80)..][..60] {
     if not is_filled(slices, 19 - parade.deck.level(column), :white) { missing.push(column + 1) }
   }
@@ -440,7 +439,7 @@ test "on every kind of terminal, every plank and every boot on one shows, all th
   var parade = Parade.new(each(Event.all).lineup())
   palette = each(palettes)
   while not parade.procession.has_crossed() {
-    for _ in 0..13 { parade.advance() }
+    parade.play_for(650ms)
     check_footing(parade, palette)
   }
 }
@@ -449,11 +448,10 @@ test "every plank and every boot on one shows after any orders" (
   event: Event,
   orders: List<(u8, Order, u8)>,
 ) {
-  var parade = Parade.new(event.lineup())
-  for _ in 0..400 { parade.advance() }
+  var parade = parade_at(event, 20s)
   for (choice, order, ticks) in orders.first_items(6) {
     parade.command(choice % parade.procession.units.size, order)
-    for _ in 0..ticks { parade.advance() }
+    parade.play_for(50ms * ticks)
     for palette in palettes { check_footing(parade, palette) }
   }
 }

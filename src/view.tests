@@ -1,4 +1,5 @@
 import extra/tui { Color }
+import ./crossings { Playable, ticks_in }
 import ./picture { Ink }
 import ./scene
 
@@ -39,14 +40,17 @@ fn Player.press(edit self, keys: Str) {
   _ = @screen()
 }
 
-fn Player.wait(edit self, ticks: Int) {
-  for _ in 0..ticks {
+// Lets this much time pass on the screen, and draws a frame at every tick.
+fn Player.wait(edit self, time: Duration) {
+  for _ in 0..ticks_in(time) {
     @session.advance(deck.tick)
     _ = @screen()
   }
 }
 
 fn Player.game(self) -> Game { @app.game else panic("the title is showing") }
+
+fn Player.time(self) -> Duration { 50ms * @game().parade.clock }
 
 fn Player.orders(self) -> List<Order> { @game().parade.procession.units.map(unit => unit.order) }
 
@@ -72,7 +76,7 @@ test "each digit picks its own unit" {
 
 test "the picked unit is highlighted, in the sky and in its panel" {
   var player = Player.at_the_fete()
-  player.wait(300)
+  player.wait(15s)
   expect player.highlights() == "1 march 1 Band"
   (key, tag) = each(("m", "march"), ("h", "hurry"), ("b", "break"), ("t", "mark"), ("s", "halt"))
   player.press("2{key}")
@@ -87,16 +91,16 @@ test "the chosen parade is highlighted" {
 
 test "r doesn't restart a crossing that's under way" {
   var player = Player.at_the_fete()
-  player.wait(5)
+  player.wait(250ms)
   player.press("r\r")
-  expect player.game().parade.clock == 5
+  expect player.time() == 250ms
 }
 
 test "no letter, digit or sign does anything unless the screen offers it" {
-  (opening, ticks, offered) = each(("", 0, "q"), ("\r", 300, "mhbtsk 12345q"), ("\r", 1300, "rq"))
+  (opening, time, offered) = each(("", 0s, "q"), ("\r", 15s, "mhbtsk 12345q"), ("\r", 65s, "rq"))
   var player = Player.new()
   player.press(opening)
-  for _ in 0..ticks { player.app.advance() }
+  player.app.play_for(time)
   before = player.frame().runs()
   for code in 32..127 {
     key = Char(u8(code))
@@ -113,26 +117,26 @@ test "a tick is played every 50 ms, and no sooner" {
     _ = player.screen()
   }
 
-  expect player.game().parade.clock == 20
+  expect player.time() == 1s
 }
 
 test "a pause stops the parade, but orders can still be given" {
   var player = Player.at_the_fete()
-  player.wait(3)
+  player.wait(150ms)
   player.press(" h")
-  player.wait(10)
+  player.wait(500ms)
   expect player.screen().contains("Paused")
-  expect player.game().parade.clock == 3 and player.orders()[0] == :hurry
+  expect player.time() == 150ms and player.orders()[0] == :hurry
   player.press(" ")
-  player.wait(2)
-  expect player.game().parade.clock == 5
+  player.wait(100ms)
+  expect player.time() == 250ms
 }
 
 test "the board shows each pontoon's load, and who is held up" {
   var player = Player.at_the_fete()
-  player.wait(160)
+  player.wait(8s)
   player.press("t")
-  player.wait(20)
+  player.wait(1s)
   screen = player.screen()
   expect screen.contains("Load, tonnes   0.5  0.7  0.0") and screen.contains("held up   leading")
 }
@@ -140,34 +144,34 @@ test "the board shows each pontoon's load, and who is held up" {
 test "the gauge fills as the ripple builds, and the keeper calls for breaking step" {
   var player = Player.at_the_fete()
   expect player.screen().contains("Ripple ············")
-  player.wait(300)
+  player.wait(15s)
   expect player.screen().contains("Ripple ■■■■■■")
-  player.wait(40)
+  player.wait(2s)
   expect player.screen().contains("All break step.")
 }
 
 test "when the picked unit has crossed, the next is picked" {
   var player = Player.at_the_fete()
-  player.wait(750)
+  player.wait(37.5s)
   player.press("1{right}")
   expect player.game().picked == 1 and player.screen().contains("across")
 }
 
 test "the card sets the marks against the wet boots, and stays until r starts again" {
   var player = Player.at_the_fete()
-  player.wait(1300)
+  player.wait(65s)
   player.press("mhbts 1")
   screen = player.screen()
   check_card(screen, [50, 50, 62, 38])
   expect screen.contains("No rosette")
   expect not screen.contains("Keeper") and not screen.contains("wet in")
   player.press("r")
-  expect player.game().parade.clock == 0 and not player.screen().contains("CARD")
+  expect player.time() == 0s and not player.screen().contains("CARD")
 }
 
 // Plays on to the card without drawing the frames between, and returns that screen.
 fn Player.watch_to_the_card(edit self) -> Text {
-  while not @game().is_over() { @app.advance() }
+  @app.play_to_the_end()
   @screen()
 }
 
@@ -187,13 +191,13 @@ test "just watching Market Day wins no rosette, and r starts it afresh" {
   var player = Player.new()
   player.press("{down}\r")
   screen = player.watch_to_the_card()
-  expect deck.tick * player.game().parade.clock == 68s
+  expect player.time() == 68s
   check_card(screen, [50, 50, 120, -20])
   expect screen.contains("No rosette. Bronze takes 40.")
   expect screen.contains("“We could hear the squelching from here.”")
 
   player.press("r")
-  expect player.game().event is :market_day and player.game().parade.clock == 0
+  expect player.game().event is :market_day and player.time() == 0s
   expect player.orders() == List.filled(6, Order.march) and player.game().picked == 0
 }
 
@@ -201,21 +205,21 @@ test "Esc leaves the card for the menu, where the parade has its score and is st
   var player = Player.new()
   player.press("{up}\r")
   check_card(player.watch_to_the_card(), [50, 50, 154, -54])
-  expect deck.tick * player.game().parade.clock == 82s
+  expect player.time() == 82s
 
   player.press(escape)
   menu = player.screen()
   [scored] = menu.lines().filter(line => line.contains("Best")) else panic("it isn't the only one")
   expect scored.contains("Grand Carnival") and scored.ends_with("Best: -54")
   player.press("\r")
-  expect player.game().event is :carnival and player.game().parade.clock == 0
+  expect player.game().event is :carnival and player.time() == 0s
 }
 
 test "breaking step from the start wins silver at the fête" {
   var player = Player.at_the_fete()
   player.press("1b2b3b4b5b")
   screen = player.watch_to_the_card()
-  expect deck.tick * player.game().parade.clock == 67.8s
+  expect player.time() == 67.8s
   check_card(screen, [50, 15, 0, 65])
   expect screen.contains("Silver rosette. Gold takes 75.")
   expect screen.contains("“We had hoped to see more marching.”")
@@ -224,7 +228,7 @@ test "breaking step from the start wins silver at the fête" {
 test "k gives the call to every unit that hasn't crossed, and counts only if it changes an order" {
   var player = Player.new()
   player.press("{down}\r")
-  for _ in 0..760 { player.app.advance() }
+  player.app.play_for(38s)
   player.press(" ")
   expect player.screen().contains(">> Keeper: All break step.") and player.game().picked == 1
   player.press(each("kk", "KK"))
@@ -241,7 +245,7 @@ test "k gives the call to every unit that hasn't crossed, and counts only if it 
 test "with eight units, the keys are listed in full, and so is each panel's forecast" {
   var player = Player.new()
   player.press("{up}\r")
-  for _ in 0..900 { player.app.advance() }
+  player.app.play_for(45s)
   screen = player.screen()
   expect screen.lines()[21..].map(line => line.trim()) == [
     "wet in 7s wet in 9s wet in 6s",
@@ -252,9 +256,9 @@ test "with eight units, the keys are listed in full, and so is each panel's fore
 
 test "the card doesn't come until the last unit has left the deck" {
   var player = Player.at_the_fete()
-  player.wait(1219)
+  player.wait(60.95s)
   expect not player.screen().contains("CARD") and player.screen().count("across") == 4
-  player.wait(1)
+  player.wait(50ms)
   expect player.screen().contains("CARD")
 }
 
@@ -262,15 +266,15 @@ test "the parade waits while the window is too small" {
   var player = Player.at_the_fete()
   player.session.resize(each((79, 24), (80, 23)))
   expect player.screen().contains("80 by 24")
-  player.wait(10)
-  expect player.game().parade.clock == 0
+  player.wait(500ms)
+  expect player.time() == 0s
   player.press("q")
   expect player.session.has_quit()
 }
 
 test "a window that's too small ignores the keys, and the pause is just as it was afterwards" {
   var player = Player.at_the_fete()
-  player.wait(200)
+  player.wait(10s)
   player.press(" ")
   before = player.frame().runs()
   player.session.resize((79, 24))
@@ -310,9 +314,9 @@ test "the title screen explains the keeper in full, above all three parades and 
 test "the title screen keeps the best score, and not the latest" {
   var player = Player.at_the_fete()
   player.press("1h2h3h4h5h")
-  while not player.game().is_over() { player.wait(1) }
+  while not player.game().is_over() { player.wait(50ms) }
   player.press("r")
-  player.wait(1300)
+  player.wait(65s)
   expect player.game().parade.card().score() == 38
   player.press("\r")
   expect player.screen().contains("Best: 70")
@@ -325,7 +329,7 @@ test "the title screen keeps the best score, and not the latest" {
 
 test "the title screen's parade comes round again" {
   var app = App.new()
-  for _ in 0..2000 { app.advance() }
+  app.play_for(100s)
   expect app.demo.clock < 1000
 }
 
@@ -361,7 +365,7 @@ test "the swell moves a column toward the near bank at half a second, in a windo
   player.press("\r")
   for _ in 0..10 {
     expect player.river() == river_at_start
-    player.wait(1)
+    player.wait(50ms)
   }
 
   expect player.river() == river_at_500ms
@@ -370,12 +374,12 @@ test "the swell moves a column toward the near bank at half a second, in a windo
 test "the swell stands still during a pause, and starts afresh with each crossing" {
   var player = Player.new()
   player.press("{down}\r")
-  player.wait(60)
+  player.wait(3s)
   player.press(" ")
   expect player.river() == river_at_3s
   paused = player.frame().runs()
   for _ in 0..200 {
-    player.wait(1)
+    player.wait(50ms)
     expect player.frame().runs() == paused
   }
 
@@ -390,7 +394,7 @@ test "the swell stands still behind the card" {
   for _ in 0..30 {
     // The crossing ends at 61 s, and the card hides the first 50 columns.
     expect player.river()[50..] == "--vvv---^^"
-    player.wait(1)
+    player.wait(50ms)
   }
 }
 
@@ -399,7 +403,7 @@ test "the swell rolls on under a halted parade, and moves neither the deck nor t
   player.press("{up}\r1s2s3s4s5s6s7s8s")
   bridge = player.bridge()
   for half_seconds in 1..=121 {
-    for _ in 0..10 { player.app.advance() }
+    player.app.play_for(500ms)
     if half_seconds == 120 { expect player.river() == river_at_start }
     expect player.bridge() == bridge
     screen = player.screen()
@@ -421,7 +425,7 @@ fn Player.bridge(edit self) -> List<Bool> {
 test "the title screen's swell keeps time with its parade" {
   var player = Player.new()
   expect player.river() == river_at_start
-  player.wait(60)
+  player.wait(3s)
   expect player.river() == river_at_3s
 }
 
@@ -436,7 +440,7 @@ test "any keys can be played on a screen of any size" (
     events = player.session.active_events()
     player.session.send_event(events[choice % events.size])
     _ = player.screen()
-    for _ in 0..ticks { player.app.advance() }
+    player.app.play_for(50ms * ticks)
   }
 
   player.session.resize((Int(columns), Int(rows)))
