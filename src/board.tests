@@ -1,5 +1,5 @@
 import extra/tui { Color }
-import ./crossings { Playable, game_at }
+import ./crossings { Move, Playable, game_at }
 import ./programme { Event }
 import ./units { Order, Unit }
 
@@ -120,12 +120,11 @@ test "a unit is no longer shown as held up once the one ahead marches on" {
 
 test "under any orders, the units shown as held up are those that then fall short of their pace" (
   event: Event,
-  orders: List<(u8, Order, u8)>,
+  moves: List<Move>,
 ) {
   var game = Game.new(event)
-  for (choice, order, ticks) in orders.first_items(12) {
-    game.play_for(50ms * ticks)
-    game.give_order(choice % event.lineup().size, order)
+  for move in moves.first_items(12) {
+    game.play_move(move)
     if game.is_over() { break }
     (shown, before) = (gaps(game), copy game.parade.procession.units)
     game.advance()

@@ -54,6 +54,20 @@ pub fn Playable.crossed_under(take self, order: Order) -> Self {
   self
 }
 
+// One move in a generated crossing: the player waits for some ticks, and then gives an order. The
+// unit's number wraps round, so that a move suits a parade of any size.
+pub data Move { ticks_before: u8, unit: u8, order: Order }
+
+pub fn Playable.play_move(edit self, move: Move) {
+  @play_for(deck.tick * move.ticks_before)
+  @give_order_of(move)
+}
+
+// This is for a test that plays a move's ticks itself, to look at each one.
+pub fn Playable.give_order_of(edit self, move: Move) {
+  @give_order(move.unit % @unit_count(), move.order)
+}
+
 Procession is Playable {
   fn play_tick(edit self) { @advance() }
   fn give_order(edit self, at: Size, order: Order) { @command(at, order) }

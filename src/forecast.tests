@@ -1,4 +1,4 @@
-import ./crossings { Playable, parade_at }
+import ./crossings { Move, Playable, parade_at }
 import ./programme { Event }
 import ./units { Order }
 
@@ -30,11 +30,10 @@ test "the forecast comes true all through a crossing" {
   }
 }
 
-test "the forecast comes true after any orders" (event: Event, orders: List<(u8, Order, u8)>) {
+test "the forecast comes true after any orders" (event: Event, moves: List<Move>) {
   var parade = parade_at(event, 20s)
-  for (choice, order, ticks) in orders.first_items(8) {
-    parade.play_for(50ms * ticks)
-    parade.command(choice % event.lineup().size, order)
+  for move in moves.first_items(8) {
+    parade.play_move(move)
     check_comes_true(parade)
   }
 }

@@ -1,4 +1,4 @@
-import ./crossings { Playable, game_at }
+import ./crossings { Move, Playable, game_at }
 
 test "the crossing ends on the tick that the last unit's rear reaches the far bank" {
   // The last rear starts 62 m, 76 m or 104 m from the bridge, and marches 10 cm in each tick.
@@ -135,24 +135,26 @@ test "at the fête, only two of the keeper's calls change anything" {
   expect taken == ["17 All break step.", "42 All march."]
 }
 
+// A move in which the player may take the call, in place of giving the move's own order.
+data Turn { move: Move, takes_call: Bool }
+
 test "a crossing is the same with the keeper as it is with the same orders given one by one" (
   event: Event,
-  steps: List<((u8, Order)?, u8)>,
+  turns: List<Turn>,
 ) {
   var game = Game.new(event), alone = Parade.new(event.lineup())
-  unit_count = event.lineup().size
-  for (own_order, ticks) in steps.first_items(12) {
-    if own_order is some((choice, order)) {
-      game.give_order(choice % unit_count, order)
-      alone.command(game.picked, order)
-    } else {
-      game.take_call()
-      for at in reverse 0..unit_count { alone.command(at, game.call.plan.order_for(at)) }
-    }
-
-    for _ in 0..ticks {
+  for turn in turns.first_items(13) {
+    for _ in 0..turn.move.ticks_before {
       game.advance()
       if not alone.procession.has_crossed() { alone.advance() }
+    }
+
+    if turn.takes_call {
+      game.take_call()
+      for at in reverse 0..alone.unit_count() { alone.command(at, game.call.plan.order_for(at)) }
+    } else {
+      game.give_order_of(turn.move)
+      alone.command(game.picked, turn.move.order)
     }
 
     expect game.parade == alone

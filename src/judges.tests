@@ -1,4 +1,4 @@
-import ./crossings { Playable }
+import ./crossings { Move, Playable }
 import ./units { Kind }
 
 // A procession and its judges, with no deck.
@@ -124,19 +124,19 @@ type Lineup = List<Kind> where 2 <= it.size <= 8
 test "the marks agree with a plain tally, whatever the orders" (
   kinds: Lineup,
   head_start: u8,
-  orders: List<(u8, Order, u8)>,
+  moves: List<Move>,
 ) {
-  var procession = Procession.new(kinds), judges = Judges.new(), tally = Tally {}
-  opening: List<(u8, Order, u8)> = List.filled(4, (0, :march, head_start))
-  for (choice, order, ticks) in opening + orders.first_items(20) {
-    procession.command(choice % kinds.size, order)
-    for _ in 0..ticks {
-      before = copy procession
-      procession.advance()
-      judges.watch(before, procession)
-      tally.watch(before, procession)
+  var crossing = Crossing { procession: Procession.new(kinds) }, tally = Tally {}
+  opening = List.filled(4, Move { ticks_before: head_start, unit: 0, order: :march })
+  for move in opening + moves.first_items(21) {
+    for _ in 0..move.ticks_before {
+      before = copy crossing.procession
+      crossing.play_tick()
+      tally.watch(before, crossing.procession)
     }
 
+    crossing.give_order_of(move)
+    judges = crossing.judges
     expect judges.tight_credit == tally.tight
       and judges.steady_credit - judges.faults == tally.steady
     card = judges.card(kinds.size, 0)

@@ -1,4 +1,4 @@
-import ./crossings { Playable, game_at, parade_at }
+import ./crossings { Move, Playable, game_at, parade_at }
 import ./game { Game }
 import ./programme { Event }
 
@@ -95,14 +95,10 @@ test "the call agrees with a plain model all through a crossing" {
   }
 }
 
-test "the call agrees with a plain model after any orders" (
-  event: Event,
-  orders: List<(u8, Order, u8)>,
-) {
+test "the call agrees with a plain model after any orders" (event: Event, moves: List<Move>) {
   var parade = parade_at(event, 20s)
-  for (choice, order, ticks) in orders.first_items(6) {
-    parade.command(choice % event.lineup().size, order)
-    parade.play_for(50ms * ticks)
+  for move in moves.first_items(7) {
+    parade.play_move(move)
     check_call(parade)
   }
 }
@@ -119,12 +115,11 @@ fn check_taking_the_call(take game: Game) {
 
 test "whenever the call is taken, no plan is drier, and boots get wet just if it warned" (
   event: Event,
-  orders: List<(u8, Order, u8)>,
+  moves: List<Move>,
 ) {
   var game = game_at(event, 20s)
-  for (choice, order, ticks) in orders.first_items(6) {
-    game.play_for(50ms * ticks)
-    game.give_order(choice % event.lineup().size, order)
+  for move in moves.first_items(6) {
+    game.play_move(move)
     check_taking_the_call(game)
   }
 }

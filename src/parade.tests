@@ -1,4 +1,4 @@
-import ./crossings { Playable, parade_at }
+import ./crossings { Move, Playable, parade_at }
 import ./programme { Event }
 
 test "any unit can cross dry by itself, at any pace" {
@@ -29,13 +29,12 @@ test "a parade that the ripple wets in step is dry out of step" {
 
 test "any orders end in a card, and the count of wet boots never falls" (
   event: Event,
-  orders: List<(u8, Order, u8)>,
+  moves: List<Move>,
 ) {
   kinds = event.lineup()
   var parade = Parade.new(kinds), wet_boots = 0
-  for (choice, order, ticks) in orders.first_items(20) {
-    parade.command(choice % kinds.size, order)
-    parade.play_for(50ms * ticks)
+  for move in moves.first_items(21) {
+    parade.play_move(move)
     expect parade.card().wet_boots >= wet_boots
     wet_boots = parade.card().wet_boots
   }

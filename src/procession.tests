@@ -1,4 +1,4 @@
-import ./crossings { Playable }
+import ./crossings { Move, Playable }
 
 test "the units form up on the near bank, two metres apart" {
   procession = Procession.new([:band, :float, :dancers])
@@ -41,16 +41,17 @@ test "a unit that has crossed marches on, whatever it's told" {
   expect procession.has_crossed()
 }
 
-test "no orders make units pass or touch" (orders: List<(u8, Order, u8)>) {
+test "no orders make units pass or touch" (moves: List<Move>) {
   var procession = Procession.new([:band, :float, :dancers, :float])
-  for (choice, order, ticks) in orders {
-    procession.command(choice % 4, order)
-    for _ in 0..ticks {
+  for move in moves {
+    for _ in 0..move.ticks_before {
       procession.advance()
       for at in 1..4 {
         expect procession.units[at].front < procession.units[at - 1].rear()
       }
     }
+
+    procession.give_order_of(move)
   }
 }
 

@@ -1,3 +1,4 @@
+import ./crossings { Playable }
 import ./judges { Card }
 import ./parade { Parade }
 import ./units { Order }
@@ -22,7 +23,7 @@ fn play(event: Event, choose: fn(Parade, Size) -> Order) -> Card {
   var parade = Parade.new(event.lineup())
   while not parade.procession.has_crossed() {
     for at in 0..parade.procession.units.size { parade.command(at, choose(parade, at)) }
-    for _ in 0..20 { parade.advance() }
+    parade.play_for(1s)
   }
 
   parade.card()

@@ -1,6 +1,6 @@
 import colors { ColorSupport }
 import extra/tui { Color, Frame }
-import ./crossings { Playable, parade_at }
+import ./crossings { Move, Playable, parade_at }
 import ./programme { Event }
 import ./units { Kind, Order }
 
@@ -107,11 +107,10 @@ test "the same holds on a wide screen, for floats that jam the bridge" {
   expect parade.wet_boots() > 0
 }
 
-test "the same holds under any orders" (event: Event, orders: List<(u8, Order, u8)>) {
+test "the same holds under any orders" (event: Event, moves: List<Move>) {
   var parade = parade_at(event, 25s)
-  for (choice, order, ticks) in orders.first_items(8) {
-    parade.command(choice % parade.procession.units.size, order)
-    parade.play_for(50ms * ticks)
+  for move in moves.first_items(9) {
+    parade.play_move(move)
     advance_and_check(edit parade, 80)
   }
 }
@@ -444,14 +443,10 @@ test "on every kind of terminal, every plank and every boot on one shows, all th
   }
 }
 
-test "every plank and every boot on one shows after any orders" (
-  event: Event,
-  orders: List<(u8, Order, u8)>,
-) {
+test "every plank and every boot on one shows after any orders" (event: Event, moves: List<Move>) {
   var parade = parade_at(event, 20s)
-  for (choice, order, ticks) in orders.first_items(6) {
-    parade.command(choice % parade.procession.units.size, order)
-    parade.play_for(50ms * ticks)
+  for move in moves.first_items(7) {
+    parade.play_move(move)
     for palette in palettes { check_footing(parade, palette) }
   }
 }
