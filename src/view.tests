@@ -1,6 +1,6 @@
-import extra/tui { Color }
 import ./crossings { Playable, ticks_in }
 import ./picture { Ink }
+import ./readback { pixels_of, still_water_y }
 import ./scene
 
 const up = "\x1b[A"
@@ -338,22 +338,15 @@ test "the title screen's parade comes round again" {
 fn Player.river(edit self) -> Text {
   frame = @frame()
   scene_row = (frame.rows - min_rows) / 2 + if @app.game is none { 0 } else { 1 }
-  above = pixels_in(frame.runs()[scene_row + 9], '▄')
-  below = pixels_in(frame.runs()[scene_row + 10], '▀')
+  waterline = 2 * scene_row + still_water_y
   water = [Ink.shallows.color(), Ink.sunken.color()]
   var river = ""
-  for x in scene.bridge_x(frame.columns)..scene.bridge_x(frame.columns) + 60 {
-    river.add(if water.has(above[x]) { "^" } else if water.has(below[x]) { "-" } else { "v" })
+  for pixels in pixels_of(frame)[scene.bridge_x(frame.columns)..][..60] {
+    (above, below) = (pixels[waterline - 1], pixels[waterline])
+    river.add(if water.has(above) { "^" } else if water.has(below) { "-" } else { "v" })
   }
 
   river
-}
-
-// Returns the colour of this half of each cell in a row.
-fn pixels_in(runs: [tui.Run], half: Char) -> List<Color> {
-  runs.flat_map(run => run.text.char_list().map(glyph => {
-    if glyph == half or glyph == '█' { run.style.color } else { run.style.background }
-  }))
 }
 
 const river_at_start = "^^^---vvv---^^^---vvv---^^^---vvv---^^^---vvv---^^^---vvv---"
@@ -418,8 +411,7 @@ test "the swell rolls on under a halted parade, and moves neither the deck nor t
 fn Player.bridge(edit self) -> List<Bool> {
   inks: List<Ink> = [:planks, :black, :tank, :white, :sunken, :grass, :earth]
   solid = inks.map(ink => ink.color())
-  pixels = @frame().runs().flat_map(runs => pixels_in(runs, '▀') + pixels_in(runs, '▄'))
-  pixels.map(color => solid.has(color))
+  pixels_of(@frame()).flat_map(pixels => pixels.map(color => solid.has(color)))
 }
 
 test "the title screen's swell keeps time with its parade" {
