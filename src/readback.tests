@@ -96,3 +96,7 @@ pub fn scene_slices(parade: Parade, palette: ColorSupport) -> List<List<Color>> 
 pub fn bridge_slices(parade: Parade, palette: ColorSupport) -> List<List<Color>> {
   scene_slices(parade, palette)[scene.bridge_x(80)..][..60]
 }
+
+pub fn is_road(color: Color) -> Bool {
+  color == Ink.planks.color() or color == Ink.wet_planks.color()
+}
