@@ -1,12 +1,13 @@
 // What the player sees during a crossing: the marks so far, the keeper's call, the scene, and a
 // panel for each unit.
 import extra/tui { Color, Frame, Style }
+import ./coloring { Coloring }
 import ./footfalls
 import ./forecast
 import ./game { Game }
+import ./inks { Ink }
 import ./judges
 import ./parade { Parade }
-import ./picture { Ink }
 import ./scene
 import ./weight
 
@@ -35,9 +36,9 @@ const highlight = Style {
   bold: true,
 }
 
-pub fn draw(edit frame: Frame, game: Game, has_color: Bool) {
+pub fn draw(edit frame: Frame, game: Game, coloring: Coloring) {
   draw_heading(edit frame, game)
-  scene.draw(game.parade, frame.columns, has_color).put(edit frame, scene_row)
+  scene.draw(game.parade, frame.columns, coloring).put(edit frame, scene_row)
   if not game.is_over() { draw_call(edit frame, game) }
   draw_loads(edit frame, game.parade)
   draw_ripple(edit frame, game)

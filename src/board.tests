@@ -5,7 +5,7 @@ import ./units { Order, Unit }
 
 fn drawn(game: Game, columns: Int = 80) -> Frame {
   var frame = Frame.new((columns, 24))
-  draw(edit frame, game, has_color: true)
+  draw(edit frame, game, :color)
   frame
 }
 
@@ -66,7 +66,7 @@ test "below the units' tags, the board shows the scene just as it's painted" {
   while not game.is_over() {
     game.play_for(650ms)
     var alone = Frame.new((columns, scene.rows))
-    scene.draw(game.parade, columns, has_color: true).put(edit alone, 0)
+    scene.draw(game.parade, columns, :color).put(edit alone, 0)
     expect drawn(game, columns).runs()[3..15] == alone.runs()[2..]
   }
 }

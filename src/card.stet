@@ -1,8 +1,8 @@
 // The judges' final card, which is laid over the scene.
 import extra/tui { Frame, Style }
 import ./game { Game }
+import ./inks { Ink }
 import ./judges { Card, Prize, full_marks }
-import ./picture { Ink }
 
 const width = 48
 const top = 2

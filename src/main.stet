@@ -7,6 +7,7 @@ import screen_io { ScreenIo }
 import terminal
 import extra/term_ui as ui
 import ./app { App }
+import ./coloring
 import ./stalls { Outbox, Output, WatchedScreen }
 import ./view
 
@@ -19,13 +20,13 @@ const time_to_stop = 5s
 // Takes over the terminal, runs the view until it ends, and then puts the terminal back.
 fn run_on_screen(edit app: App) -> ui.Ending {
   (ending, received) = terminal.full_screen(time_to_stop, screen => with ScreenIo = screen.io() {
-    has_color = ScreenIo.palette() is not :plain | :no_color
+    screen_coloring = coloring.for_palette(ScreenIo.palette())
     with Output = Outbox {}, ScreenIo = WatchedScreen {} {
       ui.run(
         edit app,
         ui.Options { uses_mouse: false },
         (edit draft, edit provider) => with ui.View = edit provider {
-          view.show(edit draft, has_color, Output.is_stalled())
+          view.show(edit draft, screen_coloring, Output.is_stalled())
         },
       )
     }

@@ -91,7 +91,7 @@ data Sight { time: Duration, tick: Int, text: Text }
 
 fn is_shown(game: Game, screen: tui.Frame) -> Bool {
   var frame = tui.Frame.new((80, 24))
-  board.draw(edit frame, game, has_color: true)
+  board.draw(edit frame, game, :color)
   if game.is_over() { card.draw(edit frame, game) }
 
   // The last two rows list the keys.
@@ -159,7 +159,7 @@ test "a stall of 20 s hides none of the wetting at the fête" {
 
 fn is_title_shown(app: App, screen: tui.Frame) -> Bool {
   var frame = tui.Frame.new((80, 24))
-  title.draw(edit frame, app, has_color: true)
+  title.draw(edit frame, app, :color)
 
   // The last row lists the keys.
   frame.runs()[..23] == screen.runs()[..23]

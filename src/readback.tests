@@ -4,8 +4,9 @@
 // finer than that, so a column can also be read in slices, which are each an eighth of a cell.
 import colors { ColorSupport }
 import extra/tui { Color, Frame, Style }
+import ./coloring { Coloring }
+import ./inks { Ink }
 import ./parade { Parade }
-import ./picture { Ink }
 import ./scene
 
 pub const color_palettes: [ColorSupport; 3] = [:true_color, :ansi256, :ansi16]
@@ -75,20 +76,20 @@ pub fn look_of(ink: Ink, palette: ColorSupport) -> Color {
   pixels_of(on_terminal(frame, palette))[0][0]
 }
 
-pub fn scene_frame(parade: Parade, width: Size, has_color: Bool) -> Frame {
+pub fn scene_frame(parade: Parade, width: Size, coloring: Coloring) -> Frame {
   var frame = Frame.new((width, scene.rows))
-  scene.draw(parade, width, has_color).put(edit frame, 0)
+  scene.draw(parade, width, coloring).put(edit frame, 0)
   frame
 }
 
 // Returns the scene's pixels, in the inks' own colours.
 pub fn scene_pixels(parade: Parade, width: Size) -> List<List<Color>> {
-  pixels_of(scene_frame(parade, width, has_color: true))
+  pixels_of(scene_frame(parade, width, :color))
 }
 
 // Returns the scene's slices, on a terminal of 80 columns with this palette.
 pub fn scene_slices(parade: Parade, palette: ColorSupport) -> List<List<Color>> {
-  seen = on_terminal(scene_frame(parade, 80, has_color: palette is not :no_color), palette)
+  seen = on_terminal(scene_frame(parade, 80, coloring.for_palette(palette)), palette)
   read_columns(seen, [0, 1, 2, 3, 4, 5, 6, 7])
 }
 

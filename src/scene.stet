@@ -1,8 +1,10 @@
 // The side view of the river, the bridge and the parade.
+import ./coloring { Coloring }
 import ./deck { Deck, Level, column_count }
 import ./footfalls
+import ./inks { Ink }
 import ./parade { Parade }
-import ./picture { Ink, Picture }
+import ./picture { Picture }
 import ./sprites { Outfit }
 import ./swell
 import ./units { rank_count }
@@ -44,12 +46,12 @@ spec fn shows_road(picture: Picture, deck: Deck, column: Int) -> Bool {
     == if y >= waterline { Ink.wet_planks } else { Ink.planks }
 }
 
-pub fn draw(parade: Parade, width: Size, has_color: Bool) -> Picture {
+pub fn draw(parade: Parade, width: Size, coloring: Coloring) -> Picture {
   claim if width >= 80 {
     every column in 0..column_count { shows_road(result, parade.deck, column) }
   }
 
-  var picture = Picture.new(width, rows, :sky, has_color)
+  var picture = Picture.new(width, rows, :sky, coloring)
   draw_landscape(edit picture, parade)
   for pontoon in 0..pontoon_count { draw_tank(edit picture, parade, pontoon) }
   for at in 0..parade.procession.units.size { draw_unit(edit picture, parade, at) }
@@ -85,11 +87,10 @@ fn draw_tank(edit picture: Picture, parade: Parade, pontoon: Int) {
   // neither leaves the water nor reaches the bottom, where it would look like a pier.
   bottom = (road + tank_depth).clamp(waterline + 1, height - 3)
   top = bottom + 1 - sprites.tank.size
+  shows_swell = picture.coloring.tanks_show_swell
   for across in 0..sprites.tank[0].size {
     x = bridge_x(picture.width) + first + across
-
-    // Without colour, a change of ink in the middle of a cell would cut a hole in the drum.
-    surface = if picture.has_color { surface_y(parade, first + across) } else { waterline }
+    surface = if shows_swell { surface_y(parade, first + across) } else { waterline }
     for y in y_of(parade.deck.level(first + across)) + 1..=bottom {
       // The sprite's top row is repeated for the length of the post.
       ink = Outfit { costume: :tank }.ink(sprites.tank[max(y - top, 0)][across]) else continue

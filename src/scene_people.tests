@@ -1,7 +1,7 @@
 // How the people in the parade look.
 import ./crossings { parade_at }
+import ./inks { Ink }
 import ./parade { Parade }
-import ./picture { Ink }
 import ./readback { bank_y, boot_y, color_palettes, scene_pixels, scene_slices, slices_per_pixel }
 import ./scene { bridge_x }
 import ./units { Kind, Order, rank_count }

@@ -1,8 +1,8 @@
 // Where the river's surface is seen, on each kind of terminal.
 import extra/tui { Color }
 import ./crossings { Playable }
+import ./inks { Ink }
 import ./parade { Parade }
-import ./picture { Ink }
 import ./programme { Event }
 import ./readback {
   all_palettes, bank_y, bridge_slices, color_palettes, last_slice, plank_y, scene_frame,
@@ -77,7 +77,7 @@ test "with no colour, the tanks keep their shape, and the swell between them is 
   var parade = Parade.new([])
   for _ in 0..12 {
     // These are the row of cells above the still waterline, and the two below it.
-    text = scene_frame(parade, 80, has_color: false).text()
+    text = scene_frame(parade, 80, :no_color).text()
     lines = text.lines()[still_water_y / 2 - 1..][..3].map(line => line.char_list())
     for first in 0..60 by 5 {
       expected = match expected_rise(parade, first + 4) {

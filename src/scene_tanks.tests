@@ -1,7 +1,7 @@
 // How the tanks look, and how they hang from the deck.
 import ./crossings { Playable }
+import ./inks { Ink }
 import ./parade { Parade }
-import ./picture { Ink }
 import ./programme { Event }
 import ./readback { bank_y, is_road, scene_height, scene_pixels, still_water_y }
 import ./scene { bridge_x }

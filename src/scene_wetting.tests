@@ -2,8 +2,8 @@
 import colors { ColorSupport }
 import extra/tui { Color }
 import ./crossings { Move, Playable, parade_at }
+import ./inks { Ink }
 import ./parade { Parade, WetRanks }
-import ./picture { Ink }
 import ./programme { Event }
 import ./readback {
   bridge_slices, color_palettes, is_road, look_of, plank_y, scene_pixels, slices_per_pixel,

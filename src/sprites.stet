@@ -1,5 +1,5 @@
 // The little drawings that make up the parade. Each is listed from the top down, and faces right.
-import ./picture { Ink }
+import ./inks { Ink }
 import ./units { Kind }
 
 // What changes between two drawings of the same sprite.

@@ -1,7 +1,8 @@
 // The title screen: how to play, and the choice of parades.
 import extra/tui { Frame, Style }
 import ./app { App }
-import ./picture { Ink }
+import ./coloring { Coloring }
+import ./inks { Ink }
 import ./programme { Event }
 import ./scene
 
@@ -18,8 +19,8 @@ const briefing = [
 const briefing_row = scene.rows
 const menu_row = briefing_row + briefing.size + 1
 
-pub fn draw(edit frame: Frame, app: App, has_color: Bool) {
-  scene.draw(app.demo, frame.columns, has_color).put(edit frame, 0)
+pub fn draw(edit frame: Frame, app: App, coloring: Coloring) {
+  scene.draw(app.demo, frame.columns, coloring).put(edit frame, 0)
   in_sky = Style { color: Ink.navy.color(), background: Ink.sky.color(), bold: true }
   frame.put((frame.columns - name.size) / 2, 0, name, in_sky)
 

@@ -4,6 +4,7 @@ import extra/tui { Frame, Style }
 import ./app { App }
 import ./board
 import ./card
+import ./coloring { Coloring }
 import ./deck
 import ./game { Game }
 import ./title
@@ -21,7 +22,7 @@ table key_for(order: Order) -> Char {
 }
 
 // This runs again after every key or timer, so the state changes only inside a handler.
-pub fn show(edit app: App, has_color: Bool, is_stalled: Bool) {
+pub fn show(edit app: App, coloring: Coloring, is_stalled: Bool) {
   ui.with_size((columns, rows) => {
     if columns < min_columns or rows < min_rows {
       ui.text("The parade is waiting for a window of {min_columns} by {min_rows}. Press q to quit.")
@@ -29,7 +30,7 @@ pub fn show(edit app: App, has_color: Bool, is_stalled: Bool) {
       if ui.every("tick", deck.tick) and not is_stalled { app.advance() }
       handle_keys(edit app)
       ui.spacer()
-      ui.canvas(height: :fixed(min_rows), (edit frame) => draw(edit frame, app, has_color))
+      ui.canvas(height: :fixed(min_rows), (edit frame) => draw(edit frame, app, coloring))
       ui.spacer()
     }
   })
@@ -76,14 +77,14 @@ fn handle_orders(edit game: Game) {
   if is_typed('k') { game.take_call() }
 }
 
-fn draw(edit frame: Frame, app: App, has_color: Bool) {
+fn draw(edit frame: Frame, app: App, coloring: Coloring) {
   last_row = min_rows - 1
   game = app.game else {
-    title.draw(edit frame, app, has_color)
+    title.draw(edit frame, app, coloring)
     return put_keys(edit frame, last_row, [("↑ ↓", "choose"), ("Enter", "start"), ("q", "quit")])
   }
 
-  board.draw(edit frame, game, has_color)
+  board.draw(edit frame, game, coloring)
   if game.is_over() {
     card.draw(edit frame, game)
     put_keys(edit frame, last_row, [("r", "try again"), ("Enter", "menu"), ("q", "quit")])

@@ -1,5 +1,5 @@
 import ./crossings { Playable, ticks_in }
-import ./picture { Ink }
+import ./inks { Ink }
 import ./readback { pixels_of, still_water_y }
 import ./scene
 
@@ -27,7 +27,7 @@ fn Player.at_the_fete() -> Player {
 fn Player.frame(edit self) -> Frame {
   edit app = @app
   @session.render((edit provider) => with ui.View = edit provider {
-    show(edit app, has_color: true, is_stalled: false)
+    show(edit app, :color, is_stalled: false)
   })
 }
 
