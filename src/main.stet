@@ -8,7 +8,7 @@ import terminal
 import extra/term_ui as ui
 import ./app { App }
 import ./coloring
-import ./stalls { Outbox, Output, WatchedScreen }
+import ./stalls
 import ./view
 
 // Bring the town parade over a floating bridge, in good order and with dry boots.
@@ -17,20 +17,21 @@ data Options is cli.Cli {}
 // How long the program has to finish after a signal such as SIGTERM.
 const time_to_stop = 5s
 
+// Shows the view on the screen until the player quits or is interrupted.
+fn run_view(edit app: App) -> ui.Ending {
+  screen_coloring = coloring.for_palette(ScreenIo.palette())
+  options = ui.Options { uses_mouse: false }
+  with ScreenIo = stalls.TimedScreen {} {
+    ui.run(edit app, options, (edit draft, edit provider) => with ui.View = edit provider {
+      view.show(edit draft, screen_coloring, stalls.flow())
+    })
+  }
+}
+
 // Takes over the terminal, runs the view until it ends, and then puts the terminal back.
 fn run_on_screen(edit app: App) -> ui.Ending {
-  (ending, received) = terminal.full_screen(time_to_stop, screen => with ScreenIo = screen.io() {
-    screen_coloring = coloring.for_palette(ScreenIo.palette())
-    with Output = Outbox {}, ScreenIo = WatchedScreen {} {
-      ui.run(
-        edit app,
-        ui.Options { uses_mouse: false },
-        (edit draft, edit provider) => with ui.View = edit provider {
-          view.show(edit draft, screen_coloring, Output.is_stalled())
-        },
-      )
-    }
-  })
+  (ending, received) =
+    terminal.full_screen(time_to_stop, screen => with ScreenIo = screen.io() { run_view(edit app) })
 
   // If a signal stopped the program, it exits by that signal once main has returned.
   if received is some(signal) { Signals.exit_with_signal(signal) }

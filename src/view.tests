@@ -2,6 +2,8 @@ import ./crossings { Playable, ticks_in }
 import ./inks { Ink }
 import ./readback { pixels_of, still_water_y }
 import ./scene
+import ./game { Game }
+import ./units { Order }
 
 const up = "\x1b[A"
 const down = "\x1b[B"
@@ -27,7 +29,7 @@ fn Player.at_the_fete() -> Player {
 fn Player.frame(edit self) -> Frame {
   edit app = @app
   @session.render((edit provider) => with ui.View = edit provider {
-    show(edit app, :color, is_stalled: false)
+    show(edit app, :color, :flowing)
   })
 }
 
