@@ -125,7 +125,7 @@ fn draw_panel(edit frame: Frame, game: Game, at: Size, wet_in: Int?) {
     }
   }
 
-  wet_boots = game.parade.wet_boots_in(at)
+  wet_boots = game.parade.unit_wet_boots(at)
   if wet_boots > 0 {
     frame.put(x, panels_row + 3, "{wet_boots} wet", wet)
   } else {

@@ -1,7 +1,7 @@
 // The bridge keeper, who tries a few plans on copies of the crossing, and calls the driest.
 import ./forecast { ticks_ahead }
-import ./parade { Parade, WetRanks, boots_never_dry }
-import ./units { Order, Unit, rank_count }
+import ./parade { Parade, boots_never_dry }
+import ./units { Order, RankSet, Unit, rank_count }
 import ./weight { bridge_length }
 
 // In centimetres. A boot that comes nearer the water than this has had a close shave.
@@ -89,7 +89,7 @@ fn plans(units: [Unit]) -> List<Plan> {
 // The dry boots that the plan would wet, if it were given now and kept for 9 seconds. Boots never
 // dry, but without the `max` a proof would only know that of the plans that the code has played.
 spec fn Plan.boots_wetted(self, parade: Parade) -> Int {
-  max(@given(parade).after(180).all_wet_boots() - parade.all_wet_boots(), 0)
+  max(@given(parade).after(180).wet_boots_by_rule() - parade.wet_boots_by_rule(), 0)
 }
 
 // Whether one of the keeper's plans would wet fewer boots.
@@ -108,7 +108,7 @@ fn risk(plan: Plan, parade: Parade) -> Risk {
   var future = plan.given(parade), low_ranks = parade.wet_ranks
   for tick in 0..ticks_ahead {
     invariant identical(future, plan.given(parade).after(tick))
-    invariant future.all_wet_boots() >= parade.all_wet_boots()
+    invariant future.wet_boots_by_rule() >= parade.wet_boots_by_rule()
 
     spec before = future
     future.advance()
@@ -122,17 +122,8 @@ fn risk(plan: Plan, parade: Parade) -> Risk {
 
   Risk {
     wetted: future.wet_boots() - parade.wet_boots(),
-    endangered: boots_in(low_ranks, parade.procession.units) - parade.wet_boots(),
+    endangered: parade.boots_in(low_ranks) - parade.wet_boots(),
   }
-}
-
-fn boots_in(ranks: [WetRanks], units: [Unit]) -> Int {
-  var total = 0
-  for at, unit in units {
-    total += unit.kind.boots_in_rank() * ranks[at].count(is_set => is_set)
-  }
-
-  total
 }
 
 pub data Call { plan: Plan, wets_boots: Bool }
@@ -160,7 +151,7 @@ proof fn plan_replaces_orders(plan: Plan, before: Parade, after: Parade) {
   prove plan.is_given(before, plan.given(before)) and plan.is_given(after, plan.given(after))
   prove plan.given(after).procession.units == plan.given(before).procession.units
   prove identical(plan.given(after), plan.given(before))
-  prove after.all_wet_boots() == before.all_wet_boots()
+  prove after.wet_boots_by_rule() == before.wet_boots_by_rule()
 }
 
 pub fn call(parade: Parade) -> Call {

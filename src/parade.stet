@@ -3,15 +3,13 @@ import ./deck { Deck }
 import ./footfalls
 import ./judges { Card, Judges }
 import ./procession { Procession, has_obeyed, is_delivered }
-import ./units { Kind, Order, Unit, rank_count }
-
-// Whether each of a unit's ranks has been in the water.
-pub type WetRanks = [Bool; rank_count]
+import ./units { Kind, Order, RankSet, Unit, rank_count }
 
 pub type Parade {
   pub readonly procession: Procession,
   pub readonly deck: Deck,
-  pub readonly wet_ranks: List<WetRanks>,
+  // For each unit, the ranks that have been in the water.
+  pub readonly wet_ranks: List<RankSet>,
   pub readonly clock: Size = 0,
   judges: Judges = Judges.new(),
 }
@@ -92,7 +90,7 @@ pub spec fn Parade.after(self, ticks: Int) -> Parade {
   if ticks <= 0 { self } else { @after(ticks - 1).advanced() }
 }
 
-fn after_wading(take ranks: WetRanks, unit: Unit, deck: Deck) -> WetRanks {
+fn after_wading(take ranks: RankSet, unit: Unit, deck: Deck) -> RankSet {
   for rank in 0..rank_count {
     if deck.is_awash(unit.rank_column(rank)) { ranks[rank] = true }
   }
@@ -100,44 +98,55 @@ fn after_wading(take ranks: WetRanks, unit: Unit, deck: Deck) -> WetRanks {
   ranks
 }
 
-// The boots in a unit's wet ranks, by the numbers in NOTES.md.
-spec fn Parade.boots_in_wet_ranks(self, at: Int) -> Int {
-  boots = match @procession.units[at].kind {
+// The functions that end in `_by_rule` state how boots are counted, by the numbers in NOTES.md.
+// They never run, and the ones that do are proved to agree with them.
+spec fn boots_by_rule(kind: Kind, ranks: RankSet) -> Int {
+  boots = match kind {
     :band => 12
     :float => 10
     :dancers => 8
   }
 
-  boots * @wet_ranks[at].count_of(true)
+  boots * ranks.count_of(true)
 }
 
-pub spec fn Parade.all_wet_boots(self) -> Int {
-  range_list(0, @wet_ranks.size).sum(at => @boots_in_wet_ranks(at))
+pub spec fn Parade.wet_boots_by_rule(self) -> Int {
+  range_list(0, @wet_ranks.size)
+    .sum(at => boots_by_rule(@procession.units[at].kind, @wet_ranks[at]))
 }
 
-pub fn Parade.wet_boots_in(self, at: Size) -> Int {
+pub fn Parade.unit_wet_boots(self, at: Size) -> Int {
   require at < @procession.units.size
-  claim result == @boots_in_wet_ranks(at)
+  claim result == boots_by_rule(@procession.units[at].kind, @wet_ranks[at])
 
-  @procession.units[at].kind.boots_in_rank() * @wet_ranks[at].count(is_wet => is_wet)
+  @procession.units[at].kind.boots_in(@wet_ranks[at])
 }
 
 pub fn Parade.wet_boots(self) -> Int {
-  claim result == @all_wet_boots()
+  claim result == @wet_boots_by_rule()
+
+  @boots_in(@wet_ranks)
+}
+
+// Counts the boots in these ranks, given a set of them for each unit.
+pub fn Parade.boots_in(self, ranks: [RankSet]) -> Int {
+  require ranks.size == @procession.units.size
+  claim result
+    == range_list(0, ranks.size).sum(at => boots_by_rule(@procession.units[at].kind, ranks[at]))
 
   var total = 0
-  for at in 0..@procession.units.size { total += @wet_boots_in(at) }
+  for at, unit in @procession.units { total += unit.kind.boots_in(ranks[at]) }
   total
 }
 
 pub proof fn boots_never_dry(before: Parade, after: Parade) {
   require before.advanced() returns _, identical(after, before.advanced())
-  claim after.all_wet_boots() >= before.all_wet_boots()
+  claim after.wet_boots_by_rule() >= before.wet_boots_by_rule()
 
   sum_le(
     range_list(0, after.wet_ranks.size),
-    at => before.boots_in_wet_ranks(at),
-    at => after.boots_in_wet_ranks(at),
+    at => boots_by_rule(before.procession.units[at].kind, before.wet_ranks[at]),
+    at => boots_by_rule(after.procession.units[at].kind, after.wet_ranks[at]),
   )
 }
 
@@ -147,7 +156,7 @@ pub fn Parade.card(self) -> Card {
   claim never panics
 
   claim @judges.has_signed(result, @procession.units.size)
-  claim result.wet_boots == @all_wet_boots()
+  claim result.wet_boots == @wet_boots_by_rule()
 
   proof judges.deserved_is_possible(@judges, @procession.units)
   @judges.card(@procession.units.size, @wet_boots())

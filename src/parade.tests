@@ -9,7 +9,7 @@ test "any unit can cross dry by itself, at any pace" {
 test "two floats nose to tail wet the crews between them, even out of step" {
   parade = Parade.new([:float, :float]).crossed_under(:break_step)
   expect parade.wet_ranks == [[false, false, true], [true, true, false]]
-  expect parade.wet_boots_in(0) == 10 and parade.wet_boots() == 30
+  expect parade.unit_wet_boots(0) == 10 and parade.wet_boots() == 30
 }
 
 test "two floats that are kept apart stay dry" {
@@ -74,7 +74,7 @@ test "a wet rank is 12 boots in a band, 10 in a float's crew and 8 among dancers
   var parade = Parade.new([:band, :float, :dancers])
   (at, boots) = each((0, 12), (1, 10), (2, 8))
   parade.wet_ranks[at][each(0..rank_count)] = true
-  expect parade.wet_boots_in(at) == boots and parade.card().wet_boots == boots
+  expect parade.unit_wet_boots(at) == boots and parade.card().wet_boots == boots
   parade.wet_ranks[at] = [true, true, true]
   expect parade.card().score() == -3 * boots
 }

@@ -61,7 +61,7 @@ test "a float's crew have trousers that stand out from their boots and the sky, 
   (time, wet_boots) = each((14s, 0), (42s, 30))
   palette = each(color_palettes)
   var parade = parade_at(:fete, time)
-  expect parade.wet_boots_in(2) == wet_boots
+  expect parade.unit_wet_boots(2) == wet_boots
 
   // This is long enough to see each knee up and down.
   for _ in 0..20 {

@@ -3,14 +3,14 @@ import colors { ColorSupport }
 import extra/tui { Color }
 import ./crossings { Move, Playable, parade_at }
 import ./inks { Ink }
-import ./parade { Parade, WetRanks }
+import ./parade { Parade }
 import ./programme { Event }
 import ./readback {
   bridge_slices, color_palettes, is_road, look_of, plank_y, scene_pixels, slices_per_pixel,
 }
 import ./scene { bridge_x }
 import ./scene_swell { end_of_air, expected_rise }
-import ./units { Order, rank_count }
+import ./units { Order, RankSet, rank_count }
 
 fn is_under_water(color: Color) -> Bool {
   [Ink.shallows, Ink.water, Ink.sunken].any(ink => ink.color() == color)
@@ -40,7 +40,7 @@ fn check_boots_are_wet_from_sunken_planks(
   screen: [List<Color>],
   surface: Int,
   parade: Parade,
-  was_wet: [WetRanks],
+  was_wet: [RankSet],
 ) {
   for at, unit in parade.procession.units {
     for rank in 0..rank_count {

@@ -5,6 +5,9 @@ import ./weight { Kilograms, Length, Load, bridge_length, metre }
 pub const rank_count = 3
 pub type Rank = Int where 0 <= it < rank_count
 
+// Some of a unit's ranks, such as those that are wet.
+pub type RankSet = [Bool; rank_count]
+
 // `stamp` is the force of the unit's footfalls when it marches. Dancers are light but land hard,
 // and a float rolls on wheels, so only its crew tread the deck. `ranks` has the metres from the
 // unit's first column back to each rank.
@@ -15,7 +18,9 @@ pub table Kind | title: Str | weight: Kilograms | length: Length | stamp: Kilogr
   dancers | "Dancers" | 700  | 9 * metre  | 650 | 4 | [1, 4, 7]
 }
 
-pub fn Kind.boots_in_rank(self) -> Int { 2 * Int(@abreast) }
+pub fn Kind.boots_in(self, ranks: RankSet) -> Int {
+  2 * Int(@abreast) * ranks.count(is_in_set => is_in_set)
+}
 
 // Centimetres in one tick.
 pub type Pace = Int where 0 <= it <= metre

@@ -1,8 +1,8 @@
 import ./crossings { Playable, ticks_in }
+import ./game { Game }
 import ./inks { Ink }
 import ./readback { pixels_of, still_water_y }
 import ./scene
-import ./game { Game }
 import ./units { Order }
 
 const up = "\x1b[A"
