@@ -66,7 +66,7 @@ pub fn Game.command(edit self, order: Order) {
 pub fn Game.is_call_waiting(self) -> Bool { @call.plan.would_change(@parade.procession.units) }
 
 pub fn Game.take_call(edit self) {
-  claim @call.plan.is_given(old @parade, @parade)
+  claim @call.plan.is_delivered(old @parade, @parade)
   claim identical(self, Game { ..old self, parade: @parade, calls_taken: @calls_taken })
 
   // A press counts just if it changes an order.
@@ -75,7 +75,7 @@ pub fn Game.take_call(edit self) {
       + if @parade.procession.units == old @parade.procession.units { 0 } else { 1 }
 
   if not @is_call_waiting() { return }
-  @call.plan.give(edit @parade)
+  @call.plan.give_orders(edit @parade)
   proof keeper.orders_leave_call_good(@call, old @parade, @parade)
   @calls_taken += 1
 }

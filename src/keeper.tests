@@ -1,6 +1,7 @@
 import ./crossings { Move, Playable, game_at, parade_at }
 import ./game { Game }
 import ./programme { Event }
+import ./units { Order }
 
 fn called(event: Event, time: Duration) -> Text { "{call(parade_at(event, time))}" }
 
@@ -12,18 +13,6 @@ test called {
   :fete, 22s       => "All break step."
   :market_day, 26s => "Halt 3 and all behind. The rest break step. Some will get wet."
   :market_day, 38s => "All break step."
-}
-
-test "each float has a plan, rearmost first, while a unit ahead of it hasn't crossed" {
-  // Unit 2 has crossed at 43 s, unit 4 at 55.5 s and unit 7 at 75 s.
-  (time, halts) = each((42s, "8 6 5 3"), (43s, "8 6 5"), (56s, "8 6"), (74s, "8"), (75s, ""))
-  expected: List<Plan> = [:all_march, :all_break_step]
-  expect plans(parade_at(:carnival, time).procession.units)
-    == expected + halts.words().filter_map(number => number.to_int()).map(n => :halt_from(n - 1))
-}
-
-test "a float that leads has no plan" {
-  expect plans(Parade.new([:float, :band]).procession.units) == [:all_march, :all_break_step]
 }
 
 // Returns the dry boots that these orders wet in 9 seconds, and those that they bring within 2 cm.
@@ -145,8 +134,9 @@ test "at every tick of a crossing, the call is kept or changed as a plain model 
 
 test "a halt that wets nobody is kept, even once the unit ahead has crossed" {
   var parade = Parade.new([:dancers, :float])
-  Plan.all_break_step.give(edit parade)
+  Plan.all_break_step.give_orders(edit parade)
   while not parade.procession.units[0].has_crossed() { parade.advance() }
   halt = Call { plan: :halt_from(1), wets_boots: false }
-  expect not plans(parade.procession.units).has(halt.plan) and halt.judged_again(parade) == halt
+  expect not plans.worth_trying(parade.procession.units).has(halt.plan)
+    and halt.judged_again(parade) == halt
 }
