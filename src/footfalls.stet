@@ -33,7 +33,8 @@ fn beat(order: Order, clock: Size) -> F64 {
 pub fn weights(units: [Unit]) -> weight.Shares {
   claim weight.carries(result, units.map(unit => unit.load()))
 
-  // While every unit is wholly on the bridge, the pontoons carry every kilogram of them.
+  // While every unit is wholly on the bridge, the pontoons carry every kilogram of them. This
+  // follows from the claim above, but stays because it needs no spec function to be right.
   claim if units.all(unit => unit.kind.length <= unit.front <= weight.bridge_length) {
     result.sum() == units.sum(unit => unit.kind.weight)
   }

@@ -3,7 +3,7 @@
 import ./deck { ticks_per_second }
 import ./keeper { Call }
 import ./parade { Parade }
-import ./procession { has_obeyed, is_delivered }
+import ./procession { is_delivered }
 import ./programme { Event }
 import ./units { Order }
 import ./weight { bridge_length }
@@ -87,32 +87,25 @@ pub fn Game.toggle_pause(edit self) {
 }
 
 pub fn Game.advance(edit self) {
-  // Nothing changes during a pause or behind the card. At any other time, one tick is played.
+  // Nothing changes during a pause or behind the card. At any other time the parade plays one tick,
+  // in which the keeper has no hand. The call is then made afresh on a whole second, and judged
+  // again at each tick between.
   claim if old @is_paused or (old self).is_over() {
     identical(self, old self)
   } else {
-    @parade.clock == old @parade.clock + 1
-      and has_obeyed(old @parade.procession.units, @parade.procession.units)
+    identical(@parade, (old @parade).advanced())
+      and @call
+        == if @parade.clock % 20 == 0 {
+          keeper.call(@parade)
+        } else {
+          (old @call).judged_again(@parade)
+        }
   }
 
   // The pick never leaves a unit that can still take orders, so an order can't go astray.
   claim if not @parade.procession.units[old @picked].has_crossed() { @picked == old @picked }
 
-  // The keeper has no hand in a tick.
-  claim if not (old @is_paused or (old self).is_over()) {
-    identical(@parade, (old @parade).advanced())
-  }
-
-  // The call is made afresh on a whole second, and judged again at each tick between.
-  claim @call
-    == if @parade.clock == old @parade.clock {
-      old @call
-    } else if @parade.clock % 20 == 0 {
-      keeper.call(@parade)
-    } else {
-      (old @call).judged_again(@parade)
-    }
-
+  // Only the player takes a call.
   claim @calls_taken == old @calls_taken
 
   if @is_paused or @is_over() { return }

@@ -81,6 +81,7 @@ pub spec fn Judges.has_marked(self, earlier: Judges, before: [Unit], after: [Uni
 }
 
 // A unit that stands earns nothing, whatever the others do, and on the bridge it always loses.
+// No proof uses this. It's a check on the three rules above.
 pub proof fn standing_never_pays(before: [Unit], after: [Unit], at: Size) {
   require at < before.size, after.size == before.size, after[at].front == before[at].front
   claim steady_earned(before, after, at) == 0 and tight_earned(before, after, at) == 0
@@ -93,13 +94,15 @@ pub proof fn standing_never_pays(before: [Unit], after: [Unit], at: Size) {
 pub fn Judges.watch(edit self, before: Procession, after: Procession) {
   require before.units.size == after.units.size
 
-  // If nobody gets any further over the bridge, no credit is earned and no fault is forgiven.
+  // Each unit earns and loses just what the rules give it.
+  claim @has_marked(old self, before.units, after.units)
+
+  // These two follow from that rule. They stay as steps toward the claim on `Parade.advance` that
+  // standing still can't raise a mark, which isn't proved without them.
+  claim @faults >= old @faults
   claim if every at, unit in before.units { after.units[at].front <= unit.front } {
     @tight_credit == old @tight_credit and @steady_credit == old @steady_credit
   }
-
-  claim @faults >= old @faults
-  claim @has_marked(old self, before.units, after.units)
 
   for at, unit in before.units {
     invariant @steady_credit
@@ -129,6 +132,7 @@ pub spec fn Judges.is_deserved(self, units: [Unit]) -> Bool {
     and @tight_credit <= places.sum(at => if at == 0 { 0 } else { 100 * progress(units[at]) })
 }
 
+// This and `deserved_is_possible` are steps toward the proof that no mark comes to more than 50.
 pub proof fn stays_deserved(earlier: Judges, later: Judges, before: [Unit], after: [Unit]) {
   require earlier.is_deserved(before), later.has_marked(earlier, before, after)
   require every at, unit in before { after[at].front >= unit.front }

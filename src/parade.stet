@@ -50,10 +50,12 @@ pub fn Parade.command(edit self, at: Size, order: Order) {
 
 // Plays one tick. The boots are judged last, so that they're judged on what's drawn next.
 pub fn Parade.advance(edit self) {
+  claim @clock == old @clock + 1
   claim has_obeyed(old @procession.units, @procession.units)
   claim @judges.has_marked(old @judges, old @procession.units, @procession.units)
 
-  // A tick in which nobody moves can't raise either mark.
+  // A tick in which nobody moves can't raise either mark. This stays beside the claim above because
+  // it's about the card itself, and would catch a slip in the rules for marking.
   claim if every at, unit in @procession.units { unit.front == (old @procession.units)[at].front } {
     @card().tight_ranks == (old self).card().tight_ranks
       and @card().steady_marching <= (old self).card().steady_marching

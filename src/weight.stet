@@ -40,8 +40,10 @@ spec fn part_before(load: Load, place: Int) -> Int {
   load.weight * max(0, min(place - load.rear, load.length)) / load.length
 }
 
-// The whole kilograms of the load that lie between two places.
+// The whole kilograms of the load that lie between two places. The rules below are stated in terms
+// of this, and its own claims say what that comes to.
 pub spec fn part_between(load: Load, from: Int, to: Int) -> Int {
+  // It's right to within a kilogram, and exact for all of the load or none of it.
   claim if from <= to { is_fair(result, load, from, to) }
   claim if from <= load.rear and load.rear + load.length <= to { result == load.weight }
   claim if from <= to and overlap(load, from, to) == 0 { result == 0 }
@@ -53,28 +55,19 @@ pub spec fn part_between(load: Load, from: Int, to: Int) -> Int {
 // within the stretch, gives what one stretch loses to the next.
 fn Load.weight_between(self, from: Int, to: Int) -> Int {
   require from <= to
-  claim is_fair(result, self, from, to)
   claim result == part_between(self, from, to)
 
   @weight_before(to) - @weight_before(from)
 }
 
 pub fn Load.shares(self) -> Shares {
-  // Nothing is lost at the joints.
-  claim if 0 <= @rear and @rear + @length <= bridge_length { result.sum() == @weight }
-
-  // A load that's partly on a bank leaves only that part there.
-  claim is_fair(result.sum(), self, 0, bridge_length)
-
-  // Each pontoon takes what's above it, so one with nothing above it takes nothing.
-  claim every pontoon, share in result {
-    is_fair(share, self, pontoon * span_length, (pontoon + 1) * span_length)
-  }
-
-  claim result.sum() == part_between(self, 0, bridge_length)
+  // Each pontoon takes the part that's above it.
   claim every pontoon, share in result {
     share == part_between(self, pontoon * span_length, (pontoon + 1) * span_length)
   }
+
+  // Nothing is lost at the joints: together they take all that's between the banks.
+  claim result.sum() == part_between(self, 0, bridge_length)
 
   var shares = List<Int>()
   for pontoon in 0..pontoon_count {
@@ -97,7 +90,6 @@ pub spec fn carries(shares: [Int], loads: [Load]) -> Bool {
 
 // Returns what each pontoon carries when all of these loads are on the route at once.
 pub fn combined(loads: [Load]) -> Shares {
-  claim every pontoon, total in result { total == loads.sum(load => load.shares()[pontoon]) }
   claim carries(result, loads)
 
   var totals = List.filled(pontoon_count, 0)
