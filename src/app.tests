@@ -28,3 +28,9 @@ test "a crossing that isn't finished sets no score" {
   app.play_for(60.95s)
   expect app.best_scores.is_empty()
 }
+
+test "the title screen's parade comes round again" {
+  var app = App.new()
+  app.play_for(100s)
+  expect app.demo.clock < 1000
+}

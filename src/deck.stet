@@ -50,7 +50,7 @@ fn buoyancy(pontoon: Int) -> F64 {
   if is_end(pontoon) { 120.0 } else { 30.0 }
 }
 
-pub fn is_end(pontoon: Int) -> Bool { pontoon == 0 or pontoon == pontoon_count - 1 }
+fn is_end(pontoon: Int) -> Bool { pontoon == 0 or pontoon == pontoon_count - 1 }
 
 // Moves the pontoons on by one tick, under these downward forces.
 pub fn Deck.advance(edit self, take forces: Forces) {

@@ -1,6 +1,5 @@
 import ./crossings { Move, Playable, parade_at }
 import ./programme { Event }
-import ./units { Order }
 
 test "a wetting is forecast from exactly 9 seconds before, and the time is rounded up" {
   // The float's crew get wet at 30.7 s.

@@ -43,9 +43,10 @@ pub spec fn Judges.is_blank(self) -> Bool {
 }
 
 // How many centimetres of the bridge the unit's front has covered so far.
-pub spec fn progress(unit: Unit) -> Int { max(0, min(unit.front, bridge_length)) }
+spec fn progress(unit: Unit) -> Int { max(0, min(unit.front, bridge_length)) }
 
-// These three give the rules in NOTES.md for one unit, in the tick from `before` to `after`.
+// These three give the rules in NOTES.md and README.md for one unit, in the tick from `before` to
+// `after`.
 spec fn steady_earned(before: [Unit], after: [Unit], at: Int) -> Int {
   percent = match before[at].order {
     :march => 100
@@ -143,7 +144,7 @@ pub proof fn stays_deserved(earlier: Judges, later: Judges, before: [Unit], afte
 const perfect_crossing = 100 * bridge_length
 
 // Whether the credit is no more than a faultless crossing by this many units would earn.
-pub spec fn Judges.is_possible(self, unit_count: Int) -> Bool {
+spec fn Judges.is_possible(self, unit_count: Int) -> Bool {
   @steady_credit <= perfect_crossing * unit_count
     and @tight_credit <= perfect_crossing * max(unit_count - 1, 0)
 }

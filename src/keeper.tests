@@ -46,7 +46,7 @@ fn model_outcome(take parade: Parade, orders: [Order]) -> (Int, Int) {
   (wetted, near)
 }
 
-// Works out the call again from the rules in NOTES.md, with its words and its orders.
+// Works out the call again from NOTES.md and README.md, with its words and its orders.
 fn model_call(parade: Parade) -> (Text, List<Order>) {
   units = parade.procession.units
   var options: List<(Text, List<Order>)> = [
@@ -113,7 +113,7 @@ test "whenever the call is taken, no plan is drier, and boots get wet just if it
   }
 }
 
-// Works out from NOTES.md what a tick leaves of the call that had these words and orders.
+// Works out from the same rules what a tick leaves of the call that had these words and orders.
 fn model_next_call(parade: Parade, words: Str, orders: List<Order>) -> (Text, List<Order>) {
   fresh = model_call(parade)
   (wetted, _) = model_outcome(parade, orders)

@@ -43,7 +43,7 @@ pub fn Parade.command(edit self, at: Size, order: Order) {
   claim is_delivered(order, at, old @procession.units, @procession.units)
 
   // Giving an order takes no time, and does nothing to the deck, the boots or the marks.
-  claim identical(self, Parade { ..old self, procession: @procession })
+  claim @is_same_apart_from_units(old self)
 
   @procession.command(at, order)
 }

@@ -10,7 +10,7 @@ import ./readback {
 }
 import ./scene { bridge_x }
 
-// Works out the swell's height in a column of the bridge, in pixels, from the words of NOTES.md.
+// Works out the swell's height in a column of the bridge, in pixels, from NOTES.md and README.md.
 pub fn expected_rise(parade: Parade, column: Int) -> Int {
   levels = [column - 1, column, column + 1].map(near => parade.deck.level(near))
   match (column + parade.clock / 10) % 12 {

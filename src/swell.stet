@@ -8,7 +8,7 @@ pub type Rise = Int where -1 <= it <= 1
 const wave: [Rise; 12] = [1, 1, 1, 0, 0, 0, -1, -1, -1, 0, 0, 0]
 const ticks_per_column = ticks_per_second / 2
 
-// The swell at its full height, by the numbers in NOTES.md.
+// The swell at its full height, by the numbers in NOTES.md and README.md.
 spec fn full_rise(clock: Int, column: Int) -> Int {
   match (column + clock / 10).floor_mod(12) {
     0..=2 => 1

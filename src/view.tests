@@ -329,12 +329,6 @@ test "the title screen keeps the best score, and not the latest" {
   expect screen.count("Best") == 1 and screen.contains("stamping    Best: 70")
 }
 
-test "the title screen's parade comes round again" {
-  var app = App.new()
-  app.play_for(100s)
-  expect app.demo.clock < 1000
-}
-
 // Reads the river back from the screen's colours, for the bridge's 60 columns. A crest is ^, a
 // trough is v and still water is -.
 fn Player.river(edit self) -> Text {

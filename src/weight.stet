@@ -42,7 +42,7 @@ spec fn part_before(load: Load, place: Int) -> Int {
 
 // The whole kilograms of the load that lie between two places. The rules below are stated in terms
 // of this, and its own claims say what that comes to.
-pub spec fn part_between(load: Load, from: Int, to: Int) -> Int {
+spec fn part_between(load: Load, from: Int, to: Int) -> Int {
   // It's right to within a kilogram, and exact for all of the load or none of it.
   claim if from <= to { is_fair(result, load, from, to) }
   claim if from <= load.rear and load.rear + load.length <= to { result == load.weight }
