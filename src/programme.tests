@@ -1,4 +1,4 @@
-import ./crossings { Playable }
+import ./crossings { Playable, parade_at, ticks_in }
 import ./judges { Card }
 import ./parade { Parade }
 import ./units { Order }
@@ -41,6 +41,14 @@ test "just watching wins nothing" {
 test "no one order for the whole parade wins gold" {
   order = each(Order.hurry, Order.break_step)
   expect play(each(Event.all), (_, _) => order).prize() != :gold
+}
+
+// The first crossing in README.md relies on this.
+test "breaking step at any moment in the fête's first five seconds earns the same card" {
+  for ticks in 0..=ticks_in(5s) {
+    expect parade_at(:fete, 50ms * ticks).crossed_under(:break_step).card()
+      == Card { tight_ranks: 50, steady_marching: 15, wet_boots: 0 }
+  }
 }
 
 test "each parade is what its blurb says" {

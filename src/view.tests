@@ -227,6 +227,15 @@ test "breaking step from the start wins silver at the fête" {
   expect screen.contains("“We had hoped to see more marching.”")
 }
 
+test "the first crossing in README.md goes as it's shown" {
+  var player = Player.at_the_fete()
+  check_card(player.watch_to_the_card(), [50, 50, 62, 38])
+  player.press("r")
+  player.wait(5s)
+  player.press(" 1b2b3b4b5b ")
+  check_card(player.watch_to_the_card(), [50, 15, 0, 65])
+}
+
 test "k gives the call to every unit that hasn't crossed, and counts only if it changes an order" {
   var player = Player.new()
   player.press("{down}\r")
