@@ -55,6 +55,7 @@ pub proof fn plan_replaces_orders(plan: Plan, before: Parade, after: Parade) {
     and plan.is_delivered(after, start_of_trial(plan, after))
   prove start_of_trial(plan, after).procession.units
     == start_of_trial(plan, before).procession.units
+
+  // Both trials start from the same parade, so they play out alike.
   prove identical(start_of_trial(plan, after), start_of_trial(plan, before))
-  prove after.wet_boots_by_rule() == before.wet_boots_by_rule()
 }

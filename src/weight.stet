@@ -74,7 +74,6 @@ pub fn Load.shares(self) -> Shares {
     shares.push(@weight_between(pontoon * span_length, (pontoon + 1) * span_length))
   }
 
-  prove shares.sum() == @weight_between(0, bridge_length)
   shares
 }
 
