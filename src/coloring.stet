@@ -39,18 +39,16 @@ pub fn Coloring.cell(self, upper: Ink, lower: Ink) -> (Str, Style) {
       and is_legible_without_color(lower, is_filled: result.0 is "▄" | "█")
   }
 
-  // One style does for both, since the screen library leaves out the colours that can't be shown.
-  (glyph, style) = cell_in_color(upper, lower)
   match self {
-    :color => (glyph, style)
-    :no_color => (glyph_without_color(upper, lower), style)
+    :color => cell_with_color(upper, lower)
+    :no_color => cell_without_color(upper, lower)
   }
 }
 
 // This is at the very top of its cell, so that even with no colour a wet deck is below it.
 const still_waterline = "▔"
 
-fn cell_in_color(upper: Ink, lower: Ink) -> (Str, Style) {
+fn cell_with_color(upper: Ink, lower: Ink) -> (Str, Style) {
   if not upper.is_backdrop {
     (if upper == lower { "█" } else { "▀" }, inked(upper, on: lower))
   } else if not lower.is_backdrop or lower is :surface {
@@ -60,18 +58,16 @@ fn cell_in_color(upper: Ink, lower: Ink) -> (Str, Style) {
   }
 }
 
-fn inked(ink: Ink, on: Ink) -> Style { Style { color: ink.color(), background: on.color() } }
-
-fn glyph_without_color(upper: Ink, lower: Ink) -> Str {
+// The style still names colours, which the screen library leaves out.
+fn cell_without_color(upper: Ink, lower: Ink) -> (Str, Style) {
   if not upper.is_backdrop {
-    if upper == lower or lower is :planks | :wet_planks | :boot | :wet_boot { "█" } else { "▀" }
-  } else if not lower.is_backdrop {
-    "▄"
-  } else if lower is :surface {
-    "─"
-  } else if upper is :surface {
-    still_waterline
+    is_solid = upper == lower or lower is :planks | :wet_planks | :boot | :wet_boot
+    (if is_solid { "█" } else { "▀" }, inked(upper, on: lower))
+  } else if not lower.is_backdrop or lower is :surface {
+    (if lower is :surface { "─" } else { "▄" }, inked(lower, on: upper))
   } else {
-    " "
+    (if upper is :surface { still_waterline } else { " " }, inked(:navy, on: upper))
   }
 }
+
+fn inked(ink: Ink, on: Ink) -> Style { Style { color: ink.color(), background: on.color() } }

@@ -1,5 +1,5 @@
 // A picture made of square pixels, two to each of the terminal's cells.
-import extra/tui { Frame }
+import extra/tui { Frame, Style }
 import ./coloring { Coloring }
 import ./inks { Ink }
 
@@ -34,9 +34,10 @@ pub fn Picture.paint_down(edit self, x: Int, top: Int, end: Int, ink: Ink) {
 // Draws the picture from this row of the frame down.
 pub fn Picture.put(self, edit frame: Frame, top: Int) {
   for row in 0..@pixels.size / 2 {
+    frame.put(0, top + row, "", Style {})
     for x in 0..@width {
       (glyph, style) = @coloring.cell(@pixels[2 * row][x], @pixels[2 * row + 1][x])
-      frame.put(x, top + row, glyph, style)
+      frame.append(glyph, style)
     }
   }
 }
