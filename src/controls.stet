@@ -59,11 +59,10 @@ fn handle_orders(edit game: Game) {
 
 pub fn draw_hints(edit frame: Frame, app: App) {
   last_row = frame.rows - 1
-  game = app.game else return put_hints(edit frame, last_row, [
-    ("↑ ↓", "choose"),
-    ("Enter", "start"),
-    ("q", "quit"),
-  ])
+  game = app.game else {
+    put_hints(edit frame, last_row, [("↑ ↓", "choose"), ("Enter", "start"), ("q", "quit")])
+    return
+  }
 
   if game.is_over() {
     put_hints(edit frame, last_row, [("r", "try again"), ("Enter", "menu"), ("q", "quit")])
